@@ -1,0 +1,90 @@
+// Receives datagrams and saves them. Those are two tasks with an inbox between them, so that the
+// socket is still read while the disk is slow. Whatever is dropped here later shows as a gap, just
+// as if the network had lost it.
+import net
+import tasks
+import server/rules
+import ./datagram { Datagram }
+import ./state { database }
+
+const save_interval = 250ms
+const max_waiting = 100_000
+const max_udp_size = 65_536
+
+// Counts of datagrams since the collector started.
+pub data Counts { received: Int = 0, saved: Int = 0, malformed: Int = 0, dropped: Int = 0 }
+
+pub type Waiting { datagrams: List<Datagram> = [], totals: Counts = Counts {} }
+
+pub shared port Inbox = Waiting { add, take_batch, count_batch, counts }
+
+pub fn Waiting.new() -> Waiting { Waiting {} }
+
+fn Waiting.add(edit self, take parsed: Datagram?) {
+  @totals.received += 1
+  match take parsed {
+    none => @totals.malformed += 1
+    some(_) if @datagrams.size >= max_waiting => @totals.dropped += 1
+    some(received) => @datagrams.push(received)
+  }
+}
+
+fn Waiting.take_batch(edit self) -> List<Datagram> { replace(edit @datagrams, []) }
+
+fn Waiting.count_batch(edit self, saved: Int, dropped: Int) {
+  @totals.saved += saved
+  @totals.dropped += dropped
+}
+
+fn Waiting.counts(self) -> Counts { @totals }
+
+// Collects until it's canceled, and then saves what it has received.
+pub fn run(socket: net.Socket) {
+  tasks.all(
+    () => receive(socket),
+    () => {
+      while tasks.sleep(save_interval) is :woke { save_waiting() }
+    },
+  )
+  save_waiting()
+}
+
+fn receive(socket: net.Socket) {
+  var bytes = List<u8>()
+  loop {
+    bytes.clear()
+    match Udp.receive(socket, edit bytes, max_udp_size) {
+      :ok(_, _) => Inbox.add(datagram.parse(bytes))
+      :refused | :timed_out => {}
+      :canceled => return
+      :closed | :malformed => {
+        Log.line("the UDP socket failed")
+        tasks.quit(1)
+      }
+    }
+  }
+}
+
+fn save_waiting() {
+  batch = Inbox.take_batch()
+  if batch.is_empty() { return }
+
+  saved = tasks.uncanceled(30s, () => save(batch)) catch e {
+    Log.line("couldn't save {batch.size} datagrams: {e}")
+    0
+  }
+
+  Inbox.count_batch(saved, batch.size - saved)
+}
+
+// Returns how many of the datagrams there was room for.
+fn save(batch: [Datagram]) -> Int {
+  database.change(rules.no_caller(), (state, tx) => {
+    var saved = 0
+    for received in batch {
+      if state.receive(received, tx.now) { saved += 1 }
+    }
+
+    saved
+  })
+}
