@@ -1,0 +1,26 @@
+// One boot of one board.
+import ./terms { Code, Millis, Name }
+
+pub type Step =
+  | checkpoint(code: Code, at: Millis)
+  | restart  // The board reset here, as it had declared that it would.
+  | gap      // Any checkpoints at all may be missing here.
+
+// A boot is `unknown` if there's no telling how it ended.
+pub type Outcome = booting | succeeded | hung | reset | unknown
+
+pub data Boot {
+  number: Int,  // A board's boots count from 1.
+  firmware: Name,
+  began: Moment,
+  steps: List<Step>,
+  outcome: Outcome = :booting,
+}
+
+pub fn Step.code(self) -> Code? {
+  if self is :checkpoint(code, _) { code } else { none }
+}
+
+pub fn Boot.has_gap(self) -> Bool { @steps.has(:gap) }
+
+pub fn Boot.restarts(self) -> Int { @steps.count(step => step is :restart) }

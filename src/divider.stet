@@ -1,0 +1,146 @@
+// Divides one board's events into boots. All times are the adapter's, so a delay in the network or
+// in the collector can't look like a hang.
+import server/store
+import ./boots { Boot, Outcome, Step }
+import ./catalog { Catalog, Role }
+import ./datagram { Checkpoint }
+import ./sequencer { Event }
+import ./terms { Millis, Name }
+
+// A board that's stuck in a loop may send checkpoints forever.
+const max_steps = 4096
+
+// What the lab has decided.
+pub data Lab { catalog: Catalog, hang_after: Duration }
+
+// What a start code would mean, if it came next.
+type NextStart =
+  | undeclared     // It would cut the open boot short.
+  | declared       // It would continue the open boot.
+  | uncertain      // A declaration, or a success, may have been lost since the last start.
+  | after_success  // It would be an ordinary reboot.
+
+pub type Divider {
+  pub readonly boot_count: Int = 0,
+  open: Boot? = none,
+  next_start: NextStart = :undeclared,
+  last_at: Millis = 0,       // The time of the latest checkpoint.
+  is_stalled: Bool = false,  // Whether the open boot is known to have been quiet for too long.
+}
+
+pub Divider is store.Row
+
+pub fn Divider.new() -> Divider { Divider {} }
+
+// The boot in progress. One that looks hung stays open, since it may only be slow.
+pub fn Divider.current(self) -> Boot? {
+  Boot { ..try @open, outcome: if @looks_hung() { :hung } else { :booting } }
+}
+
+// Returns the boots that the event ends.
+pub fn Divider.apply(edit self, event: Event, lab: Lab, now: Moment) -> List<Boot> {
+  var ended = List<Boot>()
+  match event {
+    :idle(at) => @pass_time(at, lab.hang_after)
+    :gap => @add_gap(edit ended)
+    :new_session => @lose_track(edit ended)
+    :checkpoint(firmware, checkpoint) => {
+      if checkpoint.at < @last_at { @lose_track(edit ended) }
+      @pass_time(checkpoint.at, lab.hang_after)
+      @add_checkpoint(firmware, checkpoint, lab.catalog.role(checkpoint.code), now, edit ended)
+    }
+  }
+
+  ended
+}
+
+fn Divider.looks_hung(self) -> Bool {
+  @open is some(boot) and (@is_stalled or boot.steps.size > max_steps)
+}
+
+// After a gap, nobody knows when the board last spoke.
+fn Divider.pass_time(edit self, at: Millis, hang_after: Duration) {
+  is_in_sight = @open is some(boot) and boot.steps.last() != :gap
+  if is_in_sight and at - @last_at >= hang_after.ms() { @is_stalled = true }
+}
+
+fn Divider.add_gap(edit self, edit ended: List<Boot>) {
+  was_hung = @looks_hung()
+  if edit @open is some(boot) and boot.steps.last() != :gap { record(edit boot.steps, :gap) }
+
+  // The gap may hide a power cycle, and the next boot's success mustn't cover up this hang.
+  if was_hung { @close(:hung, edit ended) }
+  @next_start = :uncertain
+}
+
+// The adapter's clock has started again, so the open boot can't be followed any further.
+fn Divider.lose_track(edit self, edit ended: List<Boot>) {
+  @add_gap(edit ended)
+  @close(:unknown, edit ended)
+  @last_at = 0
+}
+
+fn Divider.add_checkpoint(
+  edit self,
+  firmware: Name,
+  checkpoint: Checkpoint,
+  role: Role,
+  now: Moment,
+  edit ended: List<Boot>,
+) {
+  if role is :ignore or (@next_start is :after_success and role is not :start) { return }
+  if @ending_before(firmware, role) is some(outcome) { @close(outcome, edit ended) }
+
+  if edit @open is some(boot) {
+    if role is :start { record(edit boot.steps, :restart) }
+  } else {
+    @begin(firmware, role, now)
+  }
+
+  edit open = @open else panic("a boot was just begun")
+  record(edit open.steps, :checkpoint(checkpoint.code, checkpoint.at))
+  @last_at = checkpoint.at
+  @is_stalled = false
+
+  match role {
+    :start => @next_start = :undeclared
+    :restart => @next_start = :declared
+    :success => {
+      @close(:succeeded, edit ended)
+      @next_start = :after_success
+    }
+    :stage | :ignore => {}
+  }
+}
+
+// How the open boot ends, if the next checkpoint doesn't belong to it.
+fn Divider.ending_before(self, firmware: Name, role: Role) -> Outcome? {
+  is_same_firmware = @open is some(boot) and boot.firmware == firmware
+  is_declared = @next_start is :declared and not @is_stalled
+  if is_same_firmware and (role is not :start or is_declared) { return none }
+  if @looks_hung() { return :hung }
+  if is_same_firmware and @next_start is :undeclared { :reset } else { :unknown }
+}
+
+// A boot begins with a gap if its start code wasn't seen, or might only be a declared restart.
+fn Divider.begin(edit self, firmware: Name, role: Role, now: Moment) {
+  if role is not :start { @next_start = :uncertain }
+  steps: List<Step> = if @next_start is :uncertain { [:gap] } else { [] }
+  @boot_count += 1
+  @open = Boot { number: @boot_count, firmware, began: now, steps }
+}
+
+fn Divider.close(edit self, outcome: Outcome, edit ended: List<Boot>) {
+  if @open.take() is some(boot) { ended.push(Boot { ..boot, outcome }) }
+  @is_stalled = false
+}
+
+// Past the limit, only the latest step is kept, with a gap in place of the others.
+fn record(edit steps: List<Step>, step: Step) {
+  if steps.size >= max_steps and step is not :gap {
+    steps.truncate(max_steps)
+    steps.push(:gap)
+  }
+
+  steps.push(step)
+}
