@@ -5,11 +5,15 @@ import net
 import tasks
 import server/rules
 import ./datagram { Datagram }
+import ./divider { Lab }
 import ./state { database }
 
-const save_interval = 250ms
+const save_interval = 1s
 const max_waiting = 100_000
 const max_udp_size = 65_536
+
+// A board's row can take hundreds of kilobytes, and the store limits the size of a change.
+const boards_per_change = 200
 
 // Counts of datagrams since the collector started.
 pub data Counts { received: Int = 0, saved: Int = 0, malformed: Int = 0, dropped: Int = 0 }
@@ -39,14 +43,19 @@ fn Waiting.count_batch(edit self, saved: Int, dropped: Int) {
 fn Waiting.counts(self) -> Counts { @totals }
 
 // Collects until it's canceled, and then saves what it has received.
-pub fn run(socket: net.Socket) {
+pub fn run(socket: net.Socket, lab: Lab) {
   tasks.all(
     () => receive(socket),
     () => {
-      while tasks.sleep(save_interval) is :woke { save_waiting() }
+      while tasks.sleep(save_interval) is :woke {
+        // Whatever had arrived by this time is saved before anything is given up for lost.
+        now = Clock.now()
+        save_waiting(lab)
+        release_overdue(lab, now) catch e { Log.line("couldn't save gaps yet: {e}") }
+      }
     },
   )
-  save_waiting()
+  save_waiting(lab)
 }
 
 fn receive(socket: net.Socket) {
@@ -65,26 +74,37 @@ fn receive(socket: net.Socket) {
   }
 }
 
-fn save_waiting() {
-  batch = Inbox.take_batch()
-  if batch.is_empty() { return }
+fn save_waiting(lab: Lab) {
+  by_board = Inbox.take_batch().group_by(received => received.board).values()
+  for boards in by_board.chunks(boards_per_change) {
+    count = boards.sum(datagrams => datagrams.size)
+    saved = tasks.uncanceled(30s, () => save(boards, lab)) catch e {
+      Log.line("couldn't save {count} datagrams: {e}")
+      0
+    }
 
-  saved = tasks.uncanceled(30s, () => save(batch)) catch e {
-    Log.line("couldn't save {batch.size} datagrams: {e}")
-    0
+    Inbox.count_batch(saved, count - saved)
   }
-
-  Inbox.count_batch(saved, batch.size - saved)
 }
 
 // Returns how many of the datagrams there was room for.
-fn save(batch: [Datagram]) -> Int {
+fn save(boards: [List<Datagram>], lab: Lab) -> Int {
   database.change(rules.no_caller(), (state, tx) => {
     var saved = 0
-    for received in batch {
-      if state.receive(received, tx.now) { saved += 1 }
+    for datagrams in boards {
+      for received in datagrams {
+        if state.receive(received, lab, tx.now) { saved += 1 }
+      }
     }
 
     saved
   })
+}
+
+fn release_overdue(lab: Lab, now: Moment) {
+  for names in database.state().overdue_boards(now).chunks(boards_per_change) {
+    database.change(rules.no_caller(), (state, _) => {
+      for name in names { state.release(name, lab, now) }
+    })
+  }
 }

@@ -1,12 +1,13 @@
 // These tests run the real main on a simulated network, disk and clock.
 import server/scenarios { checkpoint, send_sigterm, start, udp_connect_to, wait, write_bytes }
+import ./helpers
 
 with scenarios
 
-const arguments = ["--listen", "127.0.0.1:8090", "--adapters", "127.0.0.1:8091"]
+const arguments = ["--listen", "127.0.0.1:8090", "--adapters", "127.0.0.1:8091", "--codes", "codes"]
 
 fn with_server(scenario: fn()) {
-  scenarios.run(main, settings: arguments, () => {
+  scenarios.run(main, settings: arguments, files: [("codes", helpers.codes)], () => {
     udp_connect_to("adapter", 8091)
     scenario()
   })
@@ -15,7 +16,7 @@ fn with_server(scenario: fn()) {
 // Sends datagrams, and waits until the collector has had time to save them.
 fn emit(datagrams: [Str]) {
   for text in datagrams { _ = write_bytes("adapter", "BCC1 {text}", 1ms) }
-  wait(500ms)
+  wait(1100ms)
 }
 
 // Sends a command on a new connection, and returns the reply.
@@ -25,10 +26,18 @@ fn ask(command: Str) -> Text {
   reply.bytes().utf8_lossy().trim_end()
 }
 
+fn without_dates(reply: Str) -> Text {
+  reply.lines().map(line => line.cut_text(" began=").0).join("\n")
+}
+
 test "boards are listed once they're heard, and bad datagrams are counted" {
   with_server(() => {
     emit(["b v2 1 0 idle@5", "a v1 1 0 01@5", "nonsense"])
-    expect ask("BOARDS") == "OK 2\na v1\nb v2"
+    expect ask("BOARDS") == """
+      OK 2
+      a v1 booting boots=1 gaps=0 stale=0 silent=0s
+      b v2 idle boots=0 gaps=0 stale=0 silent=0s
+      """
     expect ask("STATUS") == "OK 1\nreceived=3 saved=2 malformed=1 dropped=0"
   })
 }
@@ -48,6 +57,44 @@ test "a shutdown saves what has been received" {
     expect since.exit_codes() == [0]
 
     start([])
-    expect ask("BOARDS") == "OK 1\na v1"
+    expect ask("BOARDS") == "OK 1\na v1 booting boots=1 gaps=0 stale=0 silent=0s"
+  })
+}
+
+test "reordered and repeated datagrams make one whole boot, across a declared restart" {
+  with_server(() => {
+    emit(["a v1 1 3 30@140 A0@190", "a v1 1 0 01@100 2F@110", "a v1 1 0 01@100 2F@110"])
+    emit(["a v1 1 2 01@130"])
+    expect without_dates(ask("BOOT a 1")) == """
+      OK 7
+      a#1 v1 succeeded restarts=1 gaps=0
+      0ms 01
+      10ms 2F
+      declared restart
+      30ms 01
+      40ms 30 (PCIe scan)
+      90ms A0
+      """
+    for command in ["BOOT a 2", "BOOT a 0", "BOOTS b"] { expect ask(command) == "ERR not-found" }
+  })
+}
+
+test "a lost datagram becomes a gap even if nothing more arrives" {
+  with_server(() => {
+    emit(["a v1 1 0 01@1", "a v1 1 2 A0@3 01@4"])
+    wait(3s)
+    expect without_dates(ask("BOOTS a"))
+      == "OK 2\na#2 v1 booting restarts=0 gaps=0\na#1 v1 succeeded restarts=0 gaps=1"
+    expect without_dates(ask("BOOTS a 1")) == "OK 1\na#1 v1 succeeded restarts=0 gaps=1"
+  })
+}
+
+test "a silent adapter isn't a hung board, but a heartbeat shows one" {
+  with_server(() => {
+    emit(["a v1 1 0 01@0"])
+    wait(90s)
+    expect ask("BOARDS") == "OK 1\na v1 booting boots=1 gaps=0 stale=0 silent=90s"
+    emit(["a v1 1 1 idle@90000"])
+    expect ask("BOARDS").starts_with("OK 1\na v1 hung ")
   })
 }

@@ -1,6 +1,14 @@
 // The lines that each command replies with.
+import server/store
+import ./boots { Boot }
+import ./catalog { Catalog }
 import ./collector { Inbox }
-import ./state { database }
+import ./state { database, Board }
+import ./terms { Name }
+
+const boots_per_page = 100
+
+pub data NotFound {}
 
 pub fn status() -> List<Text> {
   collector.Counts { received, saved, malformed, dropped } = Inbox.counts()
@@ -8,5 +16,48 @@ pub fn status() -> List<Text> {
 }
 
 pub fn boards() -> List<Text> {
-  database.state().boards.all().map(row => "{row.key()} {row.value().firmware}")
+  now = Clock.now()
+  database.state().boards.all().map(row => board_line(row.key(), row.value(), now))
+}
+
+fn board_line(name: Name, board: Board, now: Moment) -> Text {
+  activity = board.divider.current()?.outcome.name else "idle"
+  losses = "gaps={board.sequencer.gaps} stale={board.sequencer.stale}"
+  silence = (now - board.last_heard).seconds()
+  "{name} {board.firmware} {activity} boots={board.divider.boot_count} {losses} silent={silence}s"
+}
+
+pub fn boot_list(board: Name, last: Int) -> List<Text> {
+  latest_boots(board, last, boots_per_page).map(boot => boot_line(board, boot))
+}
+
+// Each checkpoint's time is counted from the boot's first.
+pub fn boot_steps(board: Name, number: Int, codes: Catalog) -> List<Text> {
+  found = latest_boots(board, number, 1)
+  boot = found.first_where(boot => boot.number == number) else fail NotFound {}
+  var lines: List<Text> = [boot_line(board, boot)]
+  var first_at: Int? = none
+  for step in boot.steps {
+    match step {
+      :checkpoint(code, at) => {
+        origin = first_at else at
+        first_at = origin
+        lines.push("{at - origin}ms {codes.label(code)}")
+      }
+      :restart => lines.push("declared restart")
+      :gap => lines.push("gap")
+    }
+  }
+
+  lines
+}
+
+fn latest_boots(board: Name, last: Int, count: Size) -> List<Boot> {
+  store.read_state(database.state(), state => state.latest_boots(board, last, count))
+    else fail NotFound {}
+}
+
+fn boot_line(board: Name, boot: Boot) -> Text {
+  counts = "restarts={boot.restarts()} gaps={boot.steps.count(step => step is :gap)}"
+  "{board}#{boot.number} {boot.firmware} {boot.outcome.name} {counts} began={boot.began}"
 }

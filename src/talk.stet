@@ -1,31 +1,55 @@
 // Handles an engineer's connection. Every command only reads. README.md lists them.
+import error
 import net
 import server/listener
+import ./catalog { Catalog }
 import ./reports
+import ./terms { Name }
 
 const max_line_size = 256
 
 pub const options: listener.Options = listener.Options { idle_timeout: 30m, shutdown_timeout: 10s }
 
-pub fn handle_connection(edit connection: listener.Connection) {
+data BadCommand {}
+
+pub fn handle_connection(edit connection: listener.Connection, codes: Catalog) {
   loop {
     connection.mark_idle()  // A shutdown doesn't wait for a connection that is between requests.
     line = connection.read_line(max_line_size).utf8_lossy()
     if line.is_blank() { continue }
 
-    // The client may be speaking another protocol, so this closes the connection.
-    lines = run_command(line.words().list()) else return connection.send("ERR bad-command\n")
+    lines = run_command(line.words().list(), codes) catch e {
+      match e {
+        // The client may be speaking another protocol, so this closes the connection.
+        BadCommand(_) => return connection.send("ERR bad-command\n")
+        reports.NotFound(_) => connection.send("ERR not-found\n")
+        error.Error(failure) => {
+          Log.line("couldn't read the boots: {failure}")
+          connection.send("ERR unavailable\n")
+        }
+      }
+
+      continue
+    }
+
     connection.send("OK {lines.size}\n" + lines.map(text => "{text}\n").join(""))
   }
 }
 
-fn run_command(words: [Str]) -> List<Text>? {
+fn run_command(words: [Str], codes: Catalog) -> List<Text> {
   match words {
     ["STATUS"] => reports.status()
     ["BOARDS"] => reports.boards()
-    else => none
+    ["BOOTS", board] => reports.boot_list(parse_name(board), Int.max_value())
+    ["BOOTS", board, last] => reports.boot_list(parse_name(board), parse_number(last))
+    ["BOOT", board, number] => reports.boot_steps(parse_name(board), parse_number(number), codes)
+    else => fail BadCommand {}
   }
 }
+
+fn parse_name(word: Str) -> Name { Name.of(word) else fail BadCommand {} }
+
+fn parse_number(word: Str) -> Int { word.parse_digits(10) else fail BadCommand {} }
 
 pub fn send_goodbye(socket: net.Conn, reason: listener.EndReason) {
   match reason {
