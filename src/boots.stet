@@ -21,6 +21,8 @@ pub fn Step.code(self) -> Code? {
   if self is :checkpoint(code, _) { code } else { none }
 }
 
-pub fn Boot.has_gap(self) -> Bool { @steps.has(:gap) }
+pub fn Boot.codes(self) -> List<Code> { @steps.filter_map(step => step.code()) }
+
+pub fn Boot.is_complete_success(self) -> Bool { @outcome is :succeeded and not @steps.has(:gap) }
 
 pub fn Boot.restarts(self) -> Int { @steps.count(step => step is :restart) }

@@ -1,7 +1,8 @@
 // A short way to write boots in tests, as in "01 2F restart 01 gap A0".
-import ./boots { Step }
+import ./boots { Boot, Outcome, Step }
 import ./catalog
 import ./divider { Lab }
+import ./models { Model }
 import ./terms
 
 pub const codes = "01 start\n2F restart\nA0 success\nE5 ignore\n30 stage PCIe scan"
@@ -18,4 +19,23 @@ pub fn shown(steps: [Step]) -> Text {
   })
 
   words.join(" ")
+}
+
+// A checkpoint may have a time, as in "10@250".
+pub fn boot(script: Str, outcome: Outcome = :succeeded, number: Int = 1) -> Boot {
+  steps = script.words().map(word => parse_step(word) else panic("bad step"))
+  Boot { number, firmware: "v1", began: Moment.epoch(), steps, outcome }
+}
+
+fn parse_step(word: Str) -> Step? {
+  if word == "gap" { return :gap }
+  if word == "restart" { return :restart }
+  (code, at) = word.cut('@')
+  :checkpoint(try terms.parse_code(code), try (at else "0").to_int())
+}
+
+pub fn trained(scripts: [Text]) -> Model {
+  var model = Model()
+  for script in scripts { model.learn(boot(script)) }
+  model
 }

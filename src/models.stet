@@ -1,0 +1,67 @@
+// What's normal for one firmware, as its complete, successful boots show it.
+import server/store
+import ./boots { Boot, Step }
+import ./orderings { reaches_before, Orderings }
+import ./terms { Code }
+
+pub type Model {
+  pub readonly known: Set<Code> = Set(),      // These were in some boot,
+  pub readonly required: List<Code> = [],     // these in every boot, in the first one's order,
+  pub readonly repeating: Set<Code> = Set(),  // and these came twice with no restart between.
+  pub readonly order: Orderings = Orderings(),
+  pub readonly most_restarts: Int = 0,
+}
+
+pub Model is store.Row
+
+pub fn Model.new() -> Model { Model {} }
+
+// Whether the model allows for a boot with these codes. `learn` makes this true, and keeps it so.
+pub spec fn Model.allows_for(self, codes: [Code]) -> Bool {
+  @known.size > 0 and (every code in @required { codes.has(code) }) and every a: Code, b: Code {
+    if reaches_before(codes, b, a) { @order.rules_out(a, b) }
+  }
+}
+
+pub proof fn a_learned_boot_obeys_the_model(model: Model, codes: [Code], a: Code, b: Code) {
+  require model.allows_for(codes)
+  claim if model.order.holds(a, b) { not reaches_before(codes, b, a) }
+  claim if model.required.has(a) { codes.has(a) }
+}
+
+pub fn Model.learn(edit self, boot: Boot) {
+  // It learns from every complete, successful boot, and from no other.
+  claim if boot.outcome is :succeeded and not boot.steps.has(:gap) {
+    boot.codes().is_empty() or @allows_for(boot.codes())
+  } else {
+    identical(self, old self)
+  }
+
+  // No later boot can make it forget an earlier one.
+  claim every earlier: List<Code> {
+    if (old self).allows_for(earlier) { @allows_for(earlier) }
+  }
+
+  if not boot.is_complete_success() { return }
+
+  codes = boot.codes()
+  present = Set.of(codes)
+  if @known.is_empty() { @required = present.keys() }
+  @required.retain(code => present.has(code))
+  @known.add_all(present)
+  @repeating.add_all(repeated_codes(boot.steps))
+  @order.observe(codes)
+  @most_restarts = max(@most_restarts, boot.restarts())
+}
+
+fn repeated_codes(steps: [Step]) -> Set<Code> {
+  var since_restart = Set<Code>(), repeated = Set<Code>()
+  for step in steps {
+    match step {
+      :checkpoint(code, _) => if not since_restart.add(code) { repeated.add(code) }
+      :restart | :gap => since_restart.clear()
+    }
+  }
+
+  repeated
+}
