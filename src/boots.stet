@@ -26,3 +26,5 @@ pub fn Boot.codes(self) -> List<Code> { @steps.filter_map(step => step.code()) }
 pub fn Boot.is_complete_success(self) -> Bool { @outcome is :succeeded and not @steps.has(:gap) }
 
 pub fn Boot.restarts(self) -> Int { @steps.count(step => step is :restart) }
+
+pub fn Boot.has_failed(self) -> Bool { @outcome is :hung | :reset }

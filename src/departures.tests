@@ -1,0 +1,62 @@
+import ./boots { Step }
+import ./helpers { boot, trained }
+
+// 15 is optional, and 20 may repeat.
+fn judge(script: Str, outcome: boots.Outcome = :hung) -> Finding? {
+  model = trained(["01 10 15 20 20 30 A0", "01 10 20 2F restart 01 10 20 30 A0"])
+  first_departure(model, boot(script, outcome))
+}
+
+fn exactly(departure: Departure) -> Finding { Finding { departure, is_after_gap: false } }
+fn after_gap(departure: Departure) -> Finding { Finding { departure, is_after_gap: true } }
+
+test "a boot that was normal until it ended departs at its end" {
+  expect judge("01 10 20 20 20") == exactly(:hung_after(0x20))
+  expect judge("01 10 20 2F restart 01 10", :reset) == exactly(:reset_after(0x10))
+  expect judge("01 10 gap") == exactly(:hung_after(0x10))
+}
+
+test "the earliest departure is the one that's reported" {
+  expect judge("01 30 77") == exactly(:skipped(0x10))
+  expect judge("01 77 30") == exactly(:unfamiliar(0x77))
+  expect judge("01 10 10 30") == exactly(:repeated(0x10))
+  expect judge("01 20 10") == exactly(:out_of_order(0x20, 0x10))
+  expect judge("01 10 20 30 15") == exactly(:out_of_order(0x20, 0x15))
+}
+
+test "a checkpoint that may be in a gap isn't skipped" {
+  expect judge("01 gap 30") == after_gap(:hung_after(0x30))
+  expect judge("gap 01 30") == after_gap(:hung_after(0x30))
+  expect judge("01 20 gap 30") == exactly(:out_of_order(0x20, 0x10))
+}
+
+test "a repeat counts only if no restart can be hidden in between" {
+  expect judge("01 10 gap 10") == after_gap(:hung_after(0x10))
+  expect judge("01 gap 10 10") == after_gap(:repeated(0x10))
+}
+
+expect judge("01 77", each(:booting, :succeeded, :unknown)) is none
+expect first_departure(Model(), boot("01 10 10", :hung)) == exactly(:hung_after(0x10))
+
+type Few = u16 where 2 <= it <= 6
+
+test "a boot that did as a good one did only departs at its end, whatever is lost" (
+  first: List<Few?>,
+  rest: List<List<Few?>>,
+  losses: List<Bool>,
+) {
+  scripts: List<Text> = ([first] + rest).map(run => {
+    words: List<Text> = run.map(code => code.map(number => "{number}") else "2F restart 01")
+    "01 {words.join(" ")} A0"
+  })
+
+  model = trained(scripts)
+  for script in scripts {
+    var lossy = boot(script, :hung)
+    for at, is_lost in losses.first_items(lossy.steps.size - 1) {
+      if is_lost { lossy.steps[at] = :gap }
+    }
+
+    expect first_departure(model, lossy)?.departure == :hung_after(0xa0)
+  }
+}
