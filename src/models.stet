@@ -16,6 +16,12 @@ pub Model is store.Row
 
 pub fn Model.new() -> Model { Model {} }
 
+// The known codes, with those that have the fewest predecessors first.
+pub fn Model.usual_order(self) -> List<Code> {
+  counts = @order.predecessor_counts()
+  @known.keys().sorted_by(code => counts.get(code) else 0)
+}
+
 // Whether the model allows for a boot with these codes. `learn` makes this true, and keeps it so.
 pub spec fn Model.allows_for(self, codes: [Code]) -> Bool {
   @known.size > 0 and (every code in @required { codes.has(code) }) and every a: Code, b: Code {

@@ -18,6 +18,16 @@ pub fn Orderings.holds(self, first: Code, second: Code) -> Bool {
   @seen.has((first, second)) and not @seen.has((second, first))
 }
 
+// How many codes precede each code that has any.
+pub fn Orderings.predecessor_counts(self) -> Map<Code, Int> {
+  var counts = Map<Code, Int>()
+  for (first, second) in @seen {
+    if @holds(first, second) { counts.increment(second) }
+  }
+
+  counts
+}
+
 // Once it's full, it still unlearns orderings but learns no new ones.
 pub fn Orderings.is_full(self) -> Bool { @seen.size >= max_pairs }
 

@@ -3,8 +3,9 @@ import server/store
 import ./boots { Boot }
 import ./catalog { Catalog }
 import ./collector { Inbox }
-import ./state { database, Board }
-import ./terms { Name }
+import ./models { Model }
+import ./state { database, Board, Tally }
+import ./terms { Code, Name }
 
 const boots_per_page = 100
 
@@ -60,4 +61,37 @@ fn latest_boots(board: Name, last: Int, count: Size) -> List<Boot> {
 fn boot_line(board: Name, boot: Boot) -> Text {
   counts = "restarts={boot.restarts()} gaps={boot.steps.count(step => step is :gap)}"
   "{board}#{boot.number} {boot.firmware} {boot.outcome.name} {counts} began={boot.began}"
+}
+
+pub fn firmwares() -> List<Text> {
+  database.state().tallies().map((name, tally) => {
+    Tally { succeeded, learned, hung, reset, unknown } = tally
+    "{name} succeeded={succeeded} learned={learned} hung={hung} reset={reset} unknown={unknown}"
+  })
+}
+
+pub fn model_codes(firmware: Name, codes: Catalog) -> List<Text> {
+  model = read_model(firmware)
+  model.usual_order().map(code => {
+    presence = if model.required.has(code) { "required" } else { "optional" }
+    repeats = if model.repeating.has(code) { "repeats" } else { "once" }
+    "{presence} {repeats} {codes.label(code)}"
+  })
+}
+
+pub fn orderings_of(firmware: Name, code: Code) -> List<Text> {
+  model = read_model(firmware)
+  if not model.known.has(code) { fail NotFound {} }
+
+  var follows = "follows", precedes = "precedes"
+  for other in model.usual_order() {
+    if model.order.holds(other, code) { follows.add(" {terms.code_text(other)}") }
+    if model.order.holds(code, other) { precedes.add(" {terms.code_text(other)}") }
+  }
+
+  [follows, precedes]
+}
+
+fn read_model(firmware: Name) -> Model {
+  store.read_state(database.state(), state => state.model(firmware)) else fail NotFound {}
 }

@@ -4,10 +4,12 @@ import server/store
 import ./boots { Boot }
 import ./datagram { Datagram }
 import ./divider { Divider, Lab }
+import ./models { Model }
 import ./sequencer { Event, Sequencer }
 import ./terms { Name }
 
 const max_boards = 10_000
+const max_firmwares = 100_000
 
 pub data Board { firmware: Name, last_heard: Moment, sequencer: Sequencer, divider: Divider }
 
@@ -22,10 +24,32 @@ BoardIndexes is store.Indexes<Name, Board> {
 // A board's name, and the boot's number.
 pub type BootId = (Name, Int)
 
+// How a firmware's boots have ended. The `learned` ones are the successes that were complete.
+pub data Tally {
+  succeeded: Int = 0,
+  learned: Int = 0,
+  hung: Int = 0,
+  reset: Int = 0,
+  unknown: Int = 0,
+}
+
+fn Tally.add(edit self, boot: Boot) {
+  if boot.is_complete_success() { @learned += 1 }
+  match boot.outcome {
+    :succeeded => @succeeded += 1
+    :hung => @hung += 1
+    :reset => @reset += 1
+    :unknown => @unknown += 1
+    :booting => {}
+  }
+}
+
 pub type State {
   pub readonly boards: store.Table<Name, Board, store.InMemory, BoardIndexes> = store.Table(),
   // The boots that have ended. A board's open one is in its divider.
   pub readonly boots: store.Table<BootId, Boot, store.OnDisk> = store.Table(),
+  pub readonly firmwares: store.Table<Name, Tally> = store.Table(),
+  models: store.Table<Name, Model, store.OnDisk> = store.Table(),
 }
 
 pub State is store.Tables
@@ -39,9 +63,14 @@ pub State is saved_state.Stored {
   }
 }
 
-// Returns false if there's no room for another board.
+// Returns false if there's no room for another board or firmware.
 pub fn State.receive(edit self, received: Datagram, lab: Lab, now: Moment) -> Bool {
   if @boards.size() >= max_boards and not @boards.has(received.board) { return false }
+  if not @firmwares.has(received.firmware) {
+    if @firmwares.size() >= max_firmwares { return false }
+    @firmwares.insert(received.firmware, Tally {})
+    @models.insert(received.firmware, Model())
+  }
 
   var board = @boards.get(received.board) else Board {
     firmware: received.firmware,
@@ -70,10 +99,38 @@ pub fn State.release(edit self, name: Name, lab: Lab, now: Moment) {
 
 fn State.advance(edit self, name: Name, take board: Board, events: [Event], lab: Lab, now: Moment) {
   for event in events {
-    for boot in board.divider.apply(event, lab, now) { @boots.insert((name, boot.number), boot) }
+    for boot in board.divider.apply(event, lab, now) { @add_boot(name, boot) }
   }
 
   @boards.put(name, board)
+}
+
+fn State.add_boot(edit self, board: Name, boot: Boot) {
+  @boots.insert((board, boot.number), boot)
+  edit tally = @firmwares.get_to_edit(boot.firmware) else panic("`receive` added the firmware")
+  tally.add(boot)
+  if not boot.is_complete_success() { return }
+
+  before = @model(boot.firmware) else panic("`receive` added the firmware")
+  var model = copy before
+  model.learn(boot)
+
+  // A model is large, and most boots teach it nothing new.
+  if model != before { @models.put(boot.firmware, model) }
+}
+
+pub fn State.model(self, firmware: Name) -> Model? { @models.get(firmware) }
+
+// These include the boots that are hung now.
+pub fn State.tallies(self) -> Map<Name, Tally> {
+  var tallies = @firmwares.all().to_map()
+  for row in @boards.all() {
+    boot = row.value().divider.current() else continue
+    edit tally = tallies.get(boot.firmware) else panic("`receive` added the firmware")
+    tally.add(boot)
+  }
+
+  tallies
 }
 
 // A board's boots, from number `last` backward, including the open one.

@@ -4,7 +4,7 @@ import net
 import server/listener
 import ./catalog { Catalog }
 import ./reports
-import ./terms { Name }
+import ./terms { Code, Name }
 
 const max_line_size = 256
 
@@ -43,11 +43,16 @@ fn run_command(words: [Str], codes: Catalog) -> List<Text> {
     ["BOOTS", board] => reports.boot_list(parse_name(board), Int.max_value())
     ["BOOTS", board, last] => reports.boot_list(parse_name(board), parse_number(last))
     ["BOOT", board, number] => reports.boot_steps(parse_name(board), parse_number(number), codes)
+    ["FIRMWARES"] => reports.firmwares()
+    ["MODEL", firmware] => reports.model_codes(parse_name(firmware), codes)
+    ["ORDER", firmware, code] => reports.orderings_of(parse_name(firmware), parse_code(code))
     else => fail BadCommand {}
   }
 }
 
 fn parse_name(word: Str) -> Name { Name.of(word) else fail BadCommand {} }
+
+fn parse_code(word: Str) -> Code { terms.parse_code(word) else fail BadCommand {} }
 
 fn parse_number(word: Str) -> Int { word.parse_digits(10) else fail BadCommand {} }
 
