@@ -129,3 +129,39 @@ test "each firmware learns from its own complete, successful boots, on any board
     for command in ["MODEL v3", "ORDER v1 77"] { expect ask(command) == "ERR not-found" }
   })
 }
+
+test "failures are grouped by first departure, and regrouped as more is learned" {
+  with_server(() => {
+    emit([
+      "a v1 1 0 01@1 30@2 01@3 30@9 01@70000 10@70001 30@70002 A0@70003",
+      "b v1 1 0 01@1 30@2",
+      "b v1 1 2 idle@70000",
+      "lossy v1 1 0 01@1",
+      "lossy v1 1 2 30@3",
+      "lossy v1 1 3 idle@70000",
+      "busy v1 1 0 01@1 30@2",
+      "other v2 1 0 01@1 30@2 01@3",
+      "other v2 1 3 idle@70000",
+    ])
+    wait(3s)
+    expect ask("FAILURES v1") == """
+      OK 2
+      boots=3 boards=2 after-gap=0 see=a#2,b#1 skipped 10
+      boots=1 boards=1 after-gap=1 see=lossy#1 hung after 30 (PCIe scan)
+      """
+
+    emit(["busy v1 1 2 A0@3"])
+    expect ask("FAILURES v1") == """
+      OK 2
+      boots=3 boards=3 after-gap=1 see=a#2,b#1,lossy#1 hung after 30 (PCIe scan)
+      boots=1 boards=1 after-gap=0 see=a#1 reset after 30 (PCIe scan)
+      """
+  })
+}
+
+test "a report counts every failure, over several pages" {
+  with_server(() => {
+    emit(["a v1 1 0{" 01@1".repeat(251)}"])
+    expect ask("FAILURES v1") == "OK 1\nboots=250 boards=1 after-gap=0 see=a#250 reset after 01"
+  })
+}

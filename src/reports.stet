@@ -1,13 +1,18 @@
 // The lines that each command replies with.
+import error
+import tasks
 import server/store
 import ./boots { Boot }
 import ./catalog { Catalog }
 import ./collector { Inbox }
+import ./departures { Departure }
+import ./failures { Failures }
 import ./models { Model }
-import ./state { database, Board, Tally }
+import ./state { database, Board, State, Tally }
 import ./terms { Code, Name }
 
 const boots_per_page = 100
+const max_examples = 5
 
 pub data NotFound {}
 
@@ -71,7 +76,7 @@ pub fn firmwares() -> List<Text> {
 }
 
 pub fn model_codes(firmware: Name, codes: Catalog) -> List<Text> {
-  model = read_model(firmware)
+  model = read_model(database.state(), firmware)
   model.usual_order().map(code => {
     presence = if model.required.has(code) { "required" } else { "optional" }
     repeats = if model.repeating.has(code) { "repeats" } else { "once" }
@@ -80,7 +85,7 @@ pub fn model_codes(firmware: Name, codes: Catalog) -> List<Text> {
 }
 
 pub fn orderings_of(firmware: Name, code: Code) -> List<Text> {
-  model = read_model(firmware)
+  model = read_model(database.state(), firmware)
   if not model.known.has(code) { fail NotFound {} }
 
   var follows = "follows", precedes = "precedes"
@@ -92,6 +97,56 @@ pub fn orderings_of(firmware: Name, code: Code) -> List<Text> {
   [follows, precedes]
 }
 
-fn read_model(firmware: Name) -> Model {
-  store.read_state(database.state(), state => state.model(firmware)) else fail NotFound {}
+// Failures are judged now and not as they happen, so that they gain from all that's been learned.
+pub fn failure_groups(firmware: Name, codes: Catalog) -> List<Text> {
+  snapshot = database.state()
+  var found = Failures(read_model(snapshot, firmware))
+  visit_unsuccessful(snapshot, firmware, (board, boot) => found.add(board, boot))
+
+  found.largest_first().map(group => {
+    counts = "boots={group.boots} boards={group.latest.size} after-gap={group.after_gap}"
+    latest = group.latest.map((board, number) => "{board}#{number}")
+    examples = latest.first_items(max_examples).join(",")
+    "{counts} see={examples} {departure_text(group.departure, codes)}"
+  })
+}
+
+fn departure_text(departure: Departure, codes: Catalog) -> Text {
+  match departure {
+    :skipped(code) => "skipped {codes.label(code)}"
+    :out_of_order(early, overtaken) =>
+      "reached {codes.label(early)} before {codes.label(overtaken)}"
+    :repeated(code) => "repeated {codes.label(code)}"
+    :unfamiliar(code) => "unfamiliar {codes.label(code)}"
+    :hung_after(code) => "hung after {codes.label(code)}"
+    :reset_after(code) => "reset after {codes.label(code)}"
+  }
+}
+
+fn read_model(snapshot: Frozen<State>, firmware: Name) -> Model {
+  store.read_state(snapshot, state => state.model(firmware)) else fail NotFound {}
+}
+
+// Visits the boots that ended without success, and then the open ones.
+fn visit_unsuccessful(snapshot: Frozen<State>, firmware: Name, visit: fn(Name, Boot)) {
+  var cursor = ""
+  loop {
+    page = store.read_state(snapshot, state => state.unsuccessful_boots(firmware, cursor))
+    for (board, boot) in page.items {
+      visit(board, boot)
+      let_collector_run()
+    }
+
+    cursor = page.next else break
+  }
+
+  for (board, boot) in snapshot.open_boots() {
+    if boot.firmware == firmware { visit(board, boot) }
+    let_collector_run()
+  }
+}
+
+// A long report shares its core with the socket, whose buffer would overflow.
+fn let_collector_run() {
+  if not tasks.yield_now() { fail error.new(503, "canceled", "the report was canceled") }
 }

@@ -24,6 +24,15 @@ BoardIndexes is store.Indexes<Name, Board> {
 // A board's name, and the boot's number.
 pub type BootId = (Name, Int)
 
+// These find boots by their firmware.
+data BootIndexes { unsuccessful: store.Index<Name> }
+
+BootIndexes is store.Indexes<BootId, Boot> {
+  fn add_keys(edit self, _id: BootId, boot: Boot) {
+    if boot.outcome is not :succeeded { @unsuccessful.add(boot.firmware) }
+  }
+}
+
 // How a firmware's boots have ended. The `learned` ones are the successes that were complete.
 pub data Tally {
   succeeded: Int = 0,
@@ -47,7 +56,7 @@ fn Tally.add(edit self, boot: Boot) {
 pub type State {
   pub readonly boards: store.Table<Name, Board, store.InMemory, BoardIndexes> = store.Table(),
   // The boots that have ended. A board's open one is in its divider.
-  pub readonly boots: store.Table<BootId, Boot, store.OnDisk> = store.Table(),
+  pub readonly boots: store.Table<BootId, Boot, store.OnDisk, BootIndexes> = store.Table(),
   pub readonly firmwares: store.Table<Name, Tally> = store.Table(),
   models: store.Table<Name, Model, store.OnDisk> = store.Table(),
 }
@@ -124,13 +133,26 @@ pub fn State.model(self, firmware: Name) -> Model? { @models.get(firmware) }
 // These include the boots that are hung now.
 pub fn State.tallies(self) -> Map<Name, Tally> {
   var tallies = @firmwares.all().to_map()
-  for row in @boards.all() {
-    boot = row.value().divider.current() else continue
+  for (_, boot) in @open_boots() {
     edit tally = tallies.get(boot.firmware) else panic("`receive` added the firmware")
     tally.add(boot)
   }
 
   tallies
+}
+
+pub fn State.open_boots(self) -> List<(Name, Boot)> {
+  var open = List<(Name, Boot)>()
+  for row in @boards.all() {
+    if row.value().divider.current() is some(boot) { open.push((row.key(), boot)) }
+  }
+
+  open
+}
+
+// The next of a firmware's boots that ended without success, by board and then by number.
+pub fn State.unsuccessful_boots(self, firmware: Name, cursor: Str) -> store.Page<(Name, Boot)> {
+  @boots.all_with_key(it => it.unsuccessful, firmware).page(cursor, 100, (id, boot) => (id.0, boot))
 }
 
 // A board's boots, from number `last` backward, including the open one.

@@ -46,6 +46,7 @@ fn run_command(words: [Str], codes: Catalog) -> List<Text> {
     ["FIRMWARES"] => reports.firmwares()
     ["MODEL", firmware] => reports.model_codes(parse_name(firmware), codes)
     ["ORDER", firmware, code] => reports.orderings_of(parse_name(firmware), parse_code(code))
+    ["FAILURES", firmware] => reports.failure_groups(parse_name(firmware), codes)
     else => fail BadCommand {}
   }
 }
