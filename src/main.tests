@@ -165,3 +165,14 @@ test "a report counts every failure, over several pages" {
     expect ask("FAILURES v1") == "OK 1\nboots=250 boards=1 after-gap=0 see=a#250 reset after 01"
   })
 }
+
+test "loops are reported while they're still going" {
+  with_server(() => {
+    emit(["a v1 1 0{" 01@1 30@1".repeat(6)}", "b v1 1 0{" 01@1 2F@1".repeat(4)}"])
+    expect ask("LOOPS v1") == """
+      OK 2
+      a#1 undeclared resets=5 last at 30 (PCIe scan)
+      b#1 declared resets=3 last at 2F
+      """
+  })
+}

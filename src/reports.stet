@@ -7,6 +7,7 @@ import ./catalog { Catalog }
 import ./collector { Inbox }
 import ./departures { Departure }
 import ./failures { Failures }
+import ./loops { Loops }
 import ./models { Model }
 import ./state { database, Board, State, Tally }
 import ./terms { Code, Name }
@@ -121,6 +122,17 @@ fn departure_text(departure: Departure, codes: Catalog) -> Text {
     :hung_after(code) => "hung after {codes.label(code)}"
     :reset_after(code) => "reset after {codes.label(code)}"
   }
+}
+
+pub fn reset_loops(firmware: Name, codes: Catalog) -> List<Text> {
+  snapshot = database.state()
+  var found = Loops(read_model(snapshot, firmware).most_restarts)
+  visit_unsuccessful(snapshot, firmware, (board, boot) => found.add(board, boot))
+
+  found.longest_first().map(run => {
+    last = codes.label(run.last_code)
+    "{run.board}#{run.first_boot} {run.kind.name} resets={run.resets} last at {last}"
+  })
 }
 
 fn read_model(snapshot: Frozen<State>, firmware: Name) -> Model {

@@ -47,6 +47,7 @@ fn run_command(words: [Str], codes: Catalog) -> List<Text> {
     ["MODEL", firmware] => reports.model_codes(parse_name(firmware), codes)
     ["ORDER", firmware, code] => reports.orderings_of(parse_name(firmware), parse_code(code))
     ["FAILURES", firmware] => reports.failure_groups(parse_name(firmware), codes)
+    ["LOOPS", firmware] => reports.reset_loops(parse_name(firmware), codes)
     else => fail BadCommand {}
   }
 }

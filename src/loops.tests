@@ -1,0 +1,28 @@
+import ./helpers { boot }
+
+// Returns each loop's board, first boot and length.
+fn runs_in(resets: [(Name, Int)]) -> List<(Name, Int, Int)> {
+  var loops = Loops(0)
+  for (board, number) in resets { loops.add(board, boot("01 10", :reset, number)) }
+  loops.longest_first().map(found => (found.board, found.first_boot, found.resets))
+}
+
+test "a loop is three or more resets in a row on one board" {
+  expect runs_in([("a", 1), ("a", 2), ("a", 4), ("b", 5), ("b", 6)]).is_empty()
+  expect runs_in([("a", 1), ("a", 2), ("a", 3), ("a", 5), ("a", 6), ("a", 7), ("a", 8)])
+    == [("a", 5, 4), ("a", 1, 3)]
+}
+
+test "hangs aren't resets" {
+  var loops = Loops(0)
+  for number in 1..=3 { loops.add("a", boot("01 10", :hung, number)) }
+  expect loops.longest_first().is_empty()
+}
+
+test "declared restarts are a loop once they're three more than a good boot has needed" {
+  var loops = Loops(2)
+  loops.add("a", boot("01" + " 2F restart 01".repeat(4), :booting))
+  loops.add("b", boot("01" + " 2F restart 01".repeat(5), :booting))
+  expect loops.longest_first()
+    == [Loop { board: "b", kind: :declared, first_boot: 1, resets: 5, last_code: 0x01 }]
+}
