@@ -176,3 +176,30 @@ test "loops are reported while they're still going" {
       """
   })
 }
+
+// A datagram of five good boots, from number `first`, in each of which the PCIe scan takes `ms`.
+fn five_boots(board: Str, firmware: Str, first: Int, ms: Int) -> Text {
+  var text = "{board} {firmware} 1 {3 * (first - 1)}"
+  for number in first..first + 5 {
+    at = number * 1000
+    text.add(" 01@{at} 30@{at + 5} A0@{at + 5 + ms}")
+  }
+
+  text
+}
+
+test "a board is compared with its own earlier boots, on the same firmware or another" {
+  with_server(() => {
+    emit([five_boots("a", "v1", 1, 100), five_boots("always-slow", "v1", 1, 800)])
+    expect ask("SLOWER v1") == "OK 0"
+
+    emit([five_boots("a", "v1", 6, 150), five_boots("always-slow", "v1", 6, 800)])
+    expect ask("SLOWER v1") == "OK 1\nboards=1 worst=a:100->150ms stage 30 (PCIe scan)"
+
+    emit([five_boots("a", "v2", 11, 200), five_boots("always-slow", "v2", 11, 990)])
+    expect ask("SLOWER v2") == "OK 0"
+    expect ask("SLOWER v2 v1")
+      == "OK 1\nboards=2 worst=always-slow:800->990ms,a:150->200ms stage 30 (PCIe scan)"
+    expect ask("SLOWER v2 v0") == "ERR not-found"
+  })
+}

@@ -9,6 +9,7 @@ import ./departures { Departure }
 import ./failures { Failures }
 import ./loops { Loops }
 import ./models { Model }
+import ./slowdowns { Slowdown }
 import ./state { database, Board, State, Tally }
 import ./terms { Code, Name }
 
@@ -132,6 +133,33 @@ pub fn reset_loops(firmware: Name, codes: Catalog) -> List<Text> {
   found.longest_first().map(run => {
     last = codes.label(run.last_code)
     "{run.board}#{run.first_boot} {run.kind.name} resets={run.resets} last at {last}"
+  })
+}
+
+data SlowBoard { board: Name, slowdown: Slowdown }
+
+// Gives each stage a line, with the stages and their boards in order of the most time lost.
+pub fn slower_stages(firmware: Name, baseline: Name, codes: Catalog) -> List<Text> {
+  snapshot = database.state()
+  if not snapshot.firmwares.has(firmware) or not snapshot.firmwares.has(baseline) {
+    fail NotFound {}
+  }
+
+  var found = List<SlowBoard>()
+  for board in snapshot.boards.all().keys() {
+    (earlier, later) = store.read_state(
+      snapshot,
+      state => state.samples(board, firmware, baseline, slowdowns.window),
+    )
+    for slowdown in slowdowns.compare(earlier, later) { found.push(SlowBoard { board, slowdown }) }
+    let_collector_run()
+  }
+
+  found.sort_by_int(slow => -slow.slowdown.extra_ms())
+  found.group_by(slow => slow.slowdown.stage).map((stage, slow_boards) => {
+    worst = slow_boards.first_items(max_examples)
+      .map(slow => "{slow.board}:{slow.slowdown.before_ms}->{slow.slowdown.after_ms}ms")
+    "boards={slow_boards.size} worst={worst.join(",")} stage {codes.label(stage)}"
   })
 }
 

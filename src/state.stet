@@ -24,11 +24,12 @@ BoardIndexes is store.Indexes<Name, Board> {
 // A board's name, and the boot's number.
 pub type BootId = (Name, Int)
 
-// These find boots by their firmware.
-data BootIndexes { unsuccessful: store.Index<Name> }
+// These find boots by their firmware, and the learned ones by their board too.
+data BootIndexes { unsuccessful: store.Index<Name>, learned: store.Index<(Name, Name)> }
 
 BootIndexes is store.Indexes<BootId, Boot> {
-  fn add_keys(edit self, _id: BootId, boot: Boot) {
+  fn add_keys(edit self, id: BootId, boot: Boot) {
+    if boot.is_complete_success() { @learned.add((boot.firmware, id.0)) }
     if boot.outcome is not :succeeded { @unsuccessful.add(boot.firmware) }
   }
 }
@@ -153,6 +154,29 @@ pub fn State.open_boots(self) -> List<(Name, Boot)> {
 // The next of a firmware's boots that ended without success, by board and then by number.
 pub fn State.unsuccessful_boots(self, firmware: Name, cursor: Str) -> store.Page<(Name, Boot)> {
   @boots.all_with_key(it => it.unsuccessful, firmware).page(cursor, 100, (id, boot) => (id.0, boot))
+}
+
+// Two samples of up to `count` of a board's complete, successful boots, which never overlap. The
+// second is its latest on `firmware`. The first is its latest on `baseline`, or its earliest if
+// that's the same firmware.
+pub fn State.samples(
+  self,
+  board: Name,
+  firmware: Name,
+  baseline: Name,
+  count: Size,
+) -> (List<Boot>, List<Boot>) {
+  if baseline != firmware {
+    return (@latest_learned(board, baseline, count), @latest_learned(board, firmware, count))
+  }
+
+  first = @boots.all_with_key(it => it.learned, (firmware, board)).limit(2 * count).values()
+  half = first.size / 2
+  (first[..half], @latest_learned(board, firmware, half))
+}
+
+fn State.latest_learned(self, board: Name, firmware: Name, count: Size) -> List<Boot> {
+  @boots.all_with_key(it => it.learned, (firmware, board)).reversed().limit(count).values()
 }
 
 // A board's boots, from number `last` backward, including the open one.

@@ -1,0 +1,66 @@
+// Finds the stages that have become slower. A board is only compared with itself, since prototypes
+// differ, and by medians, so that one odd boot doesn't count.
+import ./boots { Boot }
+import ./terms { Code }
+
+// How many boots to take for each side of a comparison.
+pub const window = 20
+const min_samples = 5
+
+const min_percent = 20
+const min_ms = 10
+
+pub data Slowdown { stage: Code, before_ms: Int, after_ms: Int }
+
+pub fn Slowdown.extra_ms(self) -> Int { @after_ms - @before_ms }
+
+// Both lists are complete, successful boots of one board.
+pub fn compare(earlier: [Boot], later: [Boot]) -> List<Slowdown> {
+  baseline = median_times(earlier)
+  var found = List<Slowdown>()
+  for stage, after_ms in median_times(later) {
+    before_ms = baseline.get(stage) else continue
+    extra_ms = after_ms - before_ms
+    if extra_ms >= min_ms and extra_ms * 100 >= before_ms * min_percent {
+      found.push(Slowdown { stage, before_ms, after_ms })
+    }
+  }
+
+  found
+}
+
+fn median_times(sample: [Boot]) -> Map<Code, Int> {
+  var times = Map<Code, List<Int>>(), medians = Map<Code, Int>()
+  for boot in sample {
+    for stage, ms in stage_times(boot) { times.get_or_insert(stage, []).push(ms) }
+  }
+
+  for stage, samples in times {
+    if samples.size >= min_samples { medians[stage] = samples.sorted()[samples.size / 2] }
+  }
+
+  medians
+}
+
+// A stage lasts from its checkpoint to the next. Its repeats are added up, but only as far as a
+// declared restart, which would otherwise double it. The longest such total counts.
+fn stage_times(boot: Boot) -> Map<Code, Int> {
+  var longest = Map<Code, Int>(), since_restart = Map<Code, Int>()
+  var previous: (Code, Int)? = none
+  for step in boot.steps {
+    :checkpoint(code, at) = step else {
+      since_restart.clear()
+      continue
+    }
+
+    if previous is some((stage, began)) {
+      total = (since_restart.get(stage) else 0) + (at - began)
+      since_restart[stage] = total
+      longest[stage] = max(longest.get(stage) else 0, total)
+    }
+
+    previous = (code, at)
+  }
+
+  longest
+}

@@ -1,0 +1,25 @@
+import ./helpers { boot }
+
+fn taking(times: [Int]) -> List<Boot> { times.map(ms => boot("01@0 10@5 A0@{5 + ms}")) }
+
+fn is_slower(before_ms: Int, after_ms: Int) -> Bool {
+  not compare(taking([before_ms; 5]), taking([after_ms; 5])).is_empty()
+}
+
+test "a stage is slower once it's up by both a fifth and 10 ms" {
+  expect is_slower(1000, 1200) and not is_slower(1000, 1199) and not is_slower(1000, 500)
+  expect is_slower(0, 10) and not is_slower(0, 9)
+}
+
+test "it takes five boots on each side, and most of them have to be slow" {
+  usual = taking([100; 5])
+  expect compare(usual, taking([900; 4])).is_empty()
+  expect compare(usual, taking([9000, 100, 9000, 100, 100])).is_empty()
+  expect compare(usual, taking([300, 100, 9000, 100, 200]))
+    == [Slowdown { stage: 0x10, before_ms: 100, after_ms: 200 }]
+}
+
+test "repeats add up, but a declared restart doesn't double a stage" {
+  times = stage_times(boot("01@0 10@5 10@15 2F@35 restart 01@135 10@140 A0@165"))
+  expect times.map((stage, ms) => "{terms.code_text(stage)}={ms}") == ["01=5", "10=30", "2F=100"]
+}
