@@ -89,6 +89,9 @@ fn Divider.add_checkpoint(
   edit ended: List<Boot>,
 ) {
   if role is :ignore or (@next_start is :after_success and role is not :start) { return }
+
+  // A start after a hang is a power cycle, whatever was declared or lost before it.
+  if role is :start and @is_stalled { @next_start = :undeclared }
   if @ending_before(firmware, role) is some(outcome) { @close(outcome, edit ended) }
 
   if edit @open is some(boot) {
@@ -116,8 +119,7 @@ fn Divider.add_checkpoint(
 // How the open boot ends, if the next checkpoint doesn't belong to it.
 fn Divider.ending_before(self, firmware: Name, role: Role) -> Outcome? {
   is_same_firmware = @open is some(boot) and boot.firmware == firmware
-  is_declared = @next_start is :declared and not @is_stalled
-  if is_same_firmware and (role is not :start or is_declared) { return none }
+  if is_same_firmware and (role is not :start or @next_start is :declared) { return none }
   if @looks_hung() { return :hung }
   if is_same_firmware and @next_start is :undeclared { :reset } else { :unknown }
 }

@@ -69,6 +69,10 @@ test "a boot whose beginning may have been lost starts with a gap" {
   expect divide("01 A0 {each("gap", "new")} 01") == "01 A0: succeeded, gap 01: booting"
 }
 
+test "the boot after a hang is whole, even if the hung one had a gap" {
+  expect divide("01 gap 30 +60000 01 A0") == "01 gap 30: hung, 01 A0: succeeded"
+}
+
 test "a hang is kept when the power cycle after it is lost" {
   expect divide("01 10 +60000 idle {each("gap", "new")} 30 A0")
     == "01 10 gap: hung, gap 30 A0: succeeded"
