@@ -1,0 +1,149 @@
+#!/usr/bin/env python3
+"""Runs the built collector over real sockets: a rack with planted faults, and then its limits.
+
+Set BOOTS=720 for a whole night.
+"""
+import os
+import random
+import socket
+import subprocess
+import time
+
+ADDRESS = ("127.0.0.1", int(os.environ["PORT"]))
+BOARDS = 200
+BOOTS = int(os.environ.get("BOOTS", 40))
+GOOD = [0x01, *range(0x100, 0x100 + 148), 0xA0]
+
+
+class Collector:
+    def __enter__(self):
+        address = "%s:%d" % ADDRESS
+        self.process = subprocess.Popen(
+            [os.environ["PROGRAM"], "--adapters", address, "--listen", address, "--codes", "codes"],
+            stdout=subprocess.PIPE,
+        )
+        assert self.process.stdout.readline().startswith(b"listening")
+        self.udp = socket.socket(socket.AF_INET, socket.SOCK_DGRAM)
+        self.tcp = socket.create_connection(ADDRESS, timeout=120).makefile("rw")
+        self.sent = 0
+        return self
+
+    def __exit__(self, *_):
+        self.process.terminate()
+        assert self.process.wait(60) == 0
+
+    def ask(self, command):
+        print(command, file=self.tcp, flush=True)
+        word, count = self.tcp.readline().split()
+        assert word == "OK", (command, count)
+        return [self.tcp.readline().rstrip() for _ in range(int(count))]
+
+    def expect(self, command, lines):
+        began = time.monotonic()
+        reply = self.ask(command)
+        print(f"{command}: {time.monotonic() - began:.2f}s")
+        assert reply == lines, reply[:10]
+
+    def catch_up(self, unsaved):
+        """Waits until all that was sent has been received, and all but `unsaved` dealt with."""
+        deadline = time.monotonic() + 120
+        while True:
+            counts = {k: int(v) for k, v in (w.split("=") for w in self.ask("STATUS")[0].split())}
+            done = counts["saved"] + counts["dropped"] + counts["malformed"]
+            if counts["received"] == self.sent and self.sent - done <= unsaved:
+                return counts
+            assert time.monotonic() < deadline, counts
+            time.sleep(0.001)
+
+    def send(self, text):
+        self.udp.sendto(text.encode(), ADDRESS)
+        self.sent += 1
+        if self.sent % 40 == 0:  # Any more might overflow the socket's buffer.
+            self.catch_up(unsaved=10_000)
+
+
+class Adapter:
+    def __init__(self, collector, board, firmware):
+        self.collector, self.header = collector, f"BCC1 {board} {firmware} 1"
+        self.sequence = self.clock = 0
+
+    def play(self, codes, slow=None, lose=None):
+        """Sends the codes in shuffled datagrams, one of them twice."""
+        datagrams = []
+        for first in range(0, len(codes), 50):
+            text = f"{self.header} {self.sequence}"
+            for code in codes[first : first + 50]:
+                text += f" {code:X}@{self.clock}"
+                self.sequence += 1
+                self.clock += 300 if code == slow else 100
+            if first != lose:
+                datagrams.append(text)
+        early = datagrams[:3] + datagrams[:1]
+        for text in random.sample(early, len(early)) + datagrams[3:]:
+            self.collector.send(text)
+
+    def hang(self):
+        self.clock += 70_000
+        self.collector.send(f"{self.header} {self.sequence} idle@{self.clock}")
+
+
+def play_night(collector):
+    rack = [Adapter(collector, f"b{n:03}", "v1") for n in range(BOARDS)]
+    for number in range(1, BOOTS + 1):
+        for slot, adapter in enumerate(rack):
+            if slot in (1, 2) and number == 7:
+                adapter.play(GOOD[:60] + GOOD[61:120])
+                adapter.hang()
+            elif slot == 3 and number == 9:
+                adapter.play(GOOD[:120], lose=50)
+                adapter.hang()
+            elif slot == 4 and 11 <= number <= 14:
+                adapter.play(GOOD[:10])
+            else:
+                adapter.play(GOOD, slow=0x120 if slot == 5 and number > BOOTS / 2 else None)
+    time.sleep(5)  # This is long enough for the lost datagram to be given up.
+    assert collector.catch_up(unsaved=0)["saved"] == collector.sent
+
+
+def check_night(collector):
+    good = BOARDS * BOOTS - 7
+    collector.expect("FIRMWARES", [f"v1 succeeded={good} learned={good} hung=3 reset=4 unknown=0"])
+    collector.expect("FAILURES v1", [
+        "boots=4 boards=1 after-gap=0 see=b004#14 reset after 0108",
+        "boots=2 boards=2 after-gap=0 see=b001#7,b002#7 skipped 013B",
+        "boots=1 boards=1 after-gap=1 see=b003#9 hung after 0176",
+    ])
+    collector.expect("LOOPS v1", ["b004#11 undeclared resets=4 last at 0108"])
+    collector.expect("SLOWER v1", ["boards=1 worst=b005:100->300ms stage 0120"])
+
+
+def check_limits(collector):
+    longest = [0x01, *range(0x1000, 0x1000 + 4094), 0xA0]
+    adapter = Adapter(collector, "long", "v2")
+    for codes in [longest] * 10 + [longest[:5] + longest[6:-1]]:
+        adapter.play(codes)
+    adapter.hang()
+    collector.catch_up(unsaved=0)
+    collector.expect("FAILURES v2", ["boots=1 boards=1 after-gap=0 see=long#11 skipped 1004"])
+    assert len(collector.ask("MODEL v2")) == 4096
+    assert len(collector.ask("BOOT long 1")) == 4097
+
+    collector.send("x" * 9000)
+    for n in range(10_000):
+        collector.send(f"BCC1 {n:064} v3 1 0 01@1 01@2".ljust(1472))
+    counts = collector.catch_up(unsaved=0)
+    assert (counts["malformed"], counts["dropped"]) == (1, BOARDS + 1), counts
+    assert len(collector.ask("BOARDS")) == 10_000
+    assert collector.ask("FAILURES v3")[0].startswith(f"boots={10_000 - BOARDS - 1} ")
+    collector.expect("SLOWER v2", [])
+
+
+random.seed(1)
+with open("codes", "w") as file:
+    file.write("01 start\nA0 success\n")
+with Collector() as running:
+    play_night(running)
+    check_night(running)
+with Collector() as restarted:
+    check_night(restarted)
+    check_limits(restarted)
