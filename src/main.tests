@@ -1,5 +1,8 @@
 // These tests run the real main on a simulated network, disk and clock.
-import server/scenarios { checkpoint, send_sigterm, start, udp_connect_to, wait, write_bytes }
+import tasks
+import server/scenarios {
+  checkpoint, power_loss, send_sigterm, set_disk_fault, start, udp_connect_to, wait, write_bytes,
+}
 import ./helpers
 
 with scenarios
@@ -201,5 +204,66 @@ test "a board is compared with its own earlier boots, on the same firmware or an
     expect ask("SLOWER v2 v1")
       == "OK 1\nboards=2 worst=always-slow:800->990ms,a:150->200ms stage 30 (PCIe scan)"
     expect ask("SLOWER v2 v0") == "ERR not-found"
+  })
+}
+
+test "a model, a hang and a declared restart all survive a power failure" {
+  with_server(() => {
+    emit(["a v1 1 0 01@1 10@2 30@3 A0@4 01@5 30@6", "a v1 1 6 idle@70000", "b v2 1 0 01@1 2F@2"])
+    power_loss()
+    start([])
+    emit(["b v2 1 2 01@3 A0@4"])
+    expect ask("FAILURES v1") == "OK 1\nboots=1 boards=1 after-gap=0 see=a#2 skipped 10"
+    expect without_dates(ask("BOOTS b")) == "OK 1\nb#1 v2 succeeded restarts=1 gaps=0"
+  })
+}
+
+test "a datagram that can't be saved is counted, and becomes a gap" {
+  with_server(() => {
+    emit(["a v1 1 0 01@1"])
+    set_disk_fault(:full)
+    emit(["a v1 1 1 10@2"])
+    set_disk_fault(:ok)
+    emit(["a v1 1 2 A0@3"])
+    wait(3s)
+    expect ask("STATUS") == "OK 1\nreceived=3 saved=2 malformed=0 dropped=1"
+    expect ask("FIRMWARES") == "OK 1\nv1 succeeded=1 learned=0 hung=0 reset=0 unknown=0"
+  })
+}
+
+test "whatever fails in the collector, a checkpoint that it lost isn't called skipped" {
+  with_server(() => {
+    emit(["a v1 1 0 01@1 10@2 20@3 A0@4 01@5"])
+    simulate(() => emit(["a v1 1 5 10@6"]))
+
+    emit(["a v1 1 6 20@7", "a v1 1 7 idle@70000"])
+    wait(3s)
+    gaps = if ask("BOOT a 2").contains("1ms 10") { 0 } else { 1 }
+    expect ask("FAILURES v1") == "OK 1\nboots=1 boards=1 after-gap={gaps} see=a#2 hung after 20"
+  })
+}
+
+test "whatever fails, a good boot and what it teaches are saved together" {
+  with_server(() => {
+    emit(["a v1 1 0 01@1 10@2 20@3 A0@4"])
+    simulate(() => emit(["b v1 1 0 01@1 20@2 10@3 A0@4"]))
+
+    later = if ask("BOOTS b") == "ERR not-found" { "20 A0" } else { "A0" }
+    expect ask("ORDER v1 10") == "OK 2\nfollows 01\nprecedes {later}"
+  })
+}
+
+test "adapters and engineers can all act at once" {
+  with_server(() => {
+    simulate(only: [], () => {
+      _ = tasks.map(["a", "b", "c"], board => {
+        udp_connect_to(board, 8091)
+        _ = write_bytes(board, "BCC1 {board} v1 1 0 01@1 10@2", 1s)
+        expect write_bytes("reader-{board}", "FIRMWARES\n", 1s).bytes().starts_with("OK ")
+        write_bytes(board, "BCC1 {board} v1 1 2 01@3 A0@4", 2s)
+      })
+    })
+
+    expect ask("FIRMWARES") == "OK 1\nv1 succeeded=3 learned=3 hung=0 reset=3 unknown=0"
   })
 }
