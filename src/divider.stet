@@ -39,6 +39,32 @@ pub fn Divider.current(self) -> Boot? {
 
 // Returns the boots that the event ends.
 pub fn Divider.apply(edit self, event: Event, lab: Lab, now: Moment) -> List<Boot> {
+  // A declaration stands until the next start code, which then stays in the same boot.
+  claim if event is :checkpoint(firmware, checkpoint)
+      and (old self).is_on_time(firmware, checkpoint.at, lab.hang_after) {
+    role = lab.catalog.role(checkpoint.code)
+    if role is :restart or (old @next_start is :declared and role is not :success) {
+      result.is_empty()
+        and @open?.number == (old @open)?.number
+        and (role is :start or @next_start is :declared)
+    }
+  }
+
+  // A heartbeat can show that the board has stalled, and changes nothing else.
+  claim if event is :idle(at) {
+    result.is_empty()
+      and identical(self, Divider { ..old self, is_stalled: @is_stalled })
+      and (@is_stalled == old @is_stalled or (@is_stalled and at - @last_at >= lab.hang_after.ms()))
+  }
+
+  // A loss is marked in the boot that was open, and doesn't undo its hang.
+  claim if event is :gap | :new_session and old @open is some(before) {
+    (result.first() else @open) is some(boot)
+      and boot.number == before.number
+      and boot.steps.last() == :gap
+      and (boot.outcome is :hung or not old @is_stalled)
+  }
+
   var ended = List<Boot>()
   match event {
     :idle(at) => @pass_time(at, lab.hang_after)
@@ -52,6 +78,15 @@ pub fn Divider.apply(edit self, event: Event, lab: Lab, now: Moment) -> List<Boo
   }
 
   ended
+}
+
+// Whether a checkpoint is from the open boot's firmware, and within the hang limit of its last one.
+spec fn Divider.is_on_time(self, firmware: Name, at: Int, hang_after: Duration) -> Bool {
+  @open is some(boot)
+    and boot.firmware == firmware
+    and not @is_stalled
+    and @next_start is not :after_success
+    and 0 <= at - @last_at < hang_after.ms()
 }
 
 fn Divider.looks_hung(self) -> Bool {
