@@ -12,8 +12,10 @@ const save_interval = 1s
 const max_waiting = 100_000
 const max_udp_size = 65_536
 
-// A board's row can take hundreds of kilobytes, and the store limits the size of a change.
-const boards_per_change = 200
+// The store limits the size of a change. One datagram can end hundreds of boots, and one overdue
+// board can release dozens of datagrams.
+const datagrams_per_change = 250
+const releases_per_change = 10
 
 // Counts of datagrams since the collector started.
 pub data Counts { received: Int = 0, saved: Int = 0, malformed: Int = 0, dropped: Int = 0 }
@@ -75,26 +77,26 @@ fn receive(socket: net.Socket) {
 }
 
 fn save_waiting(lab: Lab) {
-  by_board = Inbox.take_batch().group_by(received => received.board).values()
-  for boards in by_board.chunks(boards_per_change) {
-    count = boards.sum(datagrams => datagrams.size)
-    saved = tasks.uncanceled(30s, () => save(boards, lab)) catch e {
-      Log.line("couldn't save {count} datagrams: {e}")
+  var waiting = Inbox.take_batch()
+
+  // Each change then rewrites only a few boards' rows.
+  waiting.sort_by(received => received.board[..])
+  for batch in waiting.chunks(datagrams_per_change) {
+    saved = tasks.uncanceled(30s, () => save(batch, lab)) catch e {
+      Log.line("couldn't save {batch.size} datagrams: {e}")
       0
     }
 
-    Inbox.count_batch(saved, count - saved)
+    Inbox.count_batch(saved, batch.size - saved)
   }
 }
 
 // Returns how many of the datagrams there was room for.
-fn save(boards: [List<Datagram>], lab: Lab) -> Int {
+fn save(batch: [Datagram], lab: Lab) -> Int {
   database.change(rules.no_caller(), (state, tx) => {
     var saved = 0
-    for datagrams in boards {
-      for received in datagrams {
-        if state.receive(received, lab, tx.now) { saved += 1 }
-      }
+    for received in batch {
+      if state.receive(received, lab, tx.now) { saved += 1 }
     }
 
     saved
@@ -102,7 +104,7 @@ fn save(boards: [List<Datagram>], lab: Lab) -> Int {
 }
 
 fn release_overdue(lab: Lab, now: Moment) {
-  for names in database.state().overdue_boards(now).chunks(boards_per_change) {
+  for names in database.state().overdue_boards(now).chunks(releases_per_change) {
     database.change(rules.no_caller(), (state, _) => {
       for name in names { state.release(name, lab, now) }
     })

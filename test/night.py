@@ -128,6 +128,12 @@ def check_limits(collector):
     assert len(collector.ask("MODEL v2")) == 4096
     assert len(collector.ask("BOOT long 1")) == 4097
 
+    # A burst from a board in a tight reset loop ends more boots than fit in one change.
+    for n in range(1500):
+        collector.send(f"BCC1 long {'v' * 64} 2 {270 * n}" + " 01@1" * 270)
+    assert collector.catch_up(unsaved=0)["dropped"] == 0
+    collector.expect(f"LOOPS {'v' * 64}", ["long#12 undeclared resets=404999 last at 01"])
+
     collector.send("x" * 9000)
     for n in range(10_000):
         collector.send(f"BCC1 {n:064} v3 1 0 01@1 01@2".ljust(1472))
