@@ -3,7 +3,11 @@
 ## Open questions
 - **Does a declared restart ever lapse?** SPEC.md says that it stays part of the same boot. But if
   the board declares one and then hangs, the next start is the rack's power cycle, and joining the
-  two would hide the hang. So a declaration lapses once the board has been quiet for the hang limit.
+  two would hide the hang. So a start that follows the hang limit of quiet always begins a new boot.
+  So does one with another firmware, since no one model could judge that boot.
+- **What does "precedes" mean for codes that repeat?** Here it compares their first appearances in a
+  boot, in the boots that have both. So the order after a declared restart is only checked for codes
+  that are new to the boot.
 - **What do the real adapters send?** SPEC.md gives no format, so README.md defines one.
 
 ## Rules that must always hold
@@ -12,5 +16,28 @@
 2. A checkpoint lost in a datagram gap is never called skipped.
 3. A declared intentional restart stays part of the same boot.
 4. Nothing that a complete, successful boot did is ever reported as a departure.
-5. A datagram that comes twice, or a little out of order, changes no report.
-6. A hang that was seen is never lost, whatever the network or the collector does next.
+5. A datagram that comes twice, or a little out of order, changes no boot.
+6. A hang that has been reported is never lost, whatever the network or the collector does next.
+
+## Other rules
+- A boot is complete if it has no gap. One that starts right after a gap or an adapter's restart, or
+  that cuts short a boot with a gap, begins with a gap, since it may be half of a declared restart.
+- A boot that's cut short is `unknown`, and not a failure, if a success or a declaration may have been
+  lost. So is one that's interrupted by a new session, a new firmware or a clock that goes back.
+- Hangs go by the adapter's clock, and a silent adapter isn't one. A hung boot that goes on was only
+  slow, and leaves the failures.
+- Codes between a success and the next start are ignored.
+- A missing datagram is awaited for 2 seconds, or until more than 64 later ones have come. After that
+  it's stale. So are an ended session's datagrams, for a minute.
+- After a gap, a boot is only checked for unfamiliar codes, repeats and how it ended.
+- A code repeats if it comes twice with no declared restart or gap in between.
+- Failures are judged by the model as it is when they're asked for. One good boot is enough for a model.
+- A reset loop is 3 or more undeclared resets in a row, or an unsuccessful boot with at least 3 more
+  declared restarts than any complete, successful boot has needed.
+- A stage lasts from its code to the next. It's slower on a board if its median is up by both 20% and
+  10 ms, between two samples of 5 to 20 of that board's complete, successful boots.
+- A boot of over 4,096 steps counts as hung until it succeeds. It keeps those steps, a gap and its last.
+- A model learns no new orderings past 500,000 pairs (about 1,000 codes), but still unlearns them.
+- Datagrams are saved every second. Those that a crash or a full disk loses become gaps.
+- Datagrams are dropped past 10,000 boards, 100,000 firmwares, or 100,000 that are waiting to be saved.
+- New roles in `--codes`, or a new `--hang-after`, take a restart and only apply to later checkpoints.
