@@ -53,6 +53,7 @@ pub fn Orderings.observe(edit self, codes: [Code]) {
       if (old self).rules_out(a, b) { @rules_out(a, b) }
     }
 
+    // Each code that's been reached can no longer precede one that came before it.
     invariant every a: Code, b: Code {
       if reached.has(a) and reaches_before(codes, b, a) { @rules_out(a, b) }
     }
@@ -69,12 +70,7 @@ fn Orderings.observe_arrival(edit self, reached: [Code], code: Code) {
     if (old self).rules_out(a, b) { @rules_out(a, b) }
   }
 
-  for at, earlier in reached {
-    invariant every done in reached[..at] { @rules_out(code, done) }
-    invariant every a: Code, b: Code {
-      if (old self).rules_out(a, b) { @rules_out(a, b) }
-    }
-
+  for earlier in reached {
     if not @is_full() or @seen.has((code, earlier)) { @seen.add((earlier, code)) }
   }
 }
