@@ -75,6 +75,7 @@ These are proved of the functions that parse, divide, learn and judge:
 
 That an ended boot never changes is checked on every save.
 
-The rest is only tested. That includes finding the gaps, marking one that falls between boots, giving
-each boot to its own firmware's model, repeats, that normal behavior is never a departure, choosing
-and grouping the first departures, loops, slower stages, and recovery from crashes and disk faults.
+The rest is only tested. That includes finding the gaps, marking one that falls between boots, keeping
+the mark until a boot ends, giving each boot to its own firmware's model, that the model learns all it
+can, repeats, that normal behavior is never a departure, choosing and grouping the first departures,
+loops, slower stages, and recovery from crashes and disk faults.

@@ -21,7 +21,13 @@ pub fn Step.code(self) -> Code? {
   if self is :checkpoint(code, _) { code } else { none }
 }
 
-pub fn Boot.codes(self) -> List<Code> { @steps.filter_map(step => step.code()) }
+pub fn Boot.codes(self) -> List<Code> {
+  // The claims on learning and skipping speak of this list, so it mustn't drop or move a code.
+  claim result
+    == @steps.filter_map(step => if step is :checkpoint(code, _) { some(code) } else { none })
+
+  @steps.filter_map(step => step.code())
+}
 
 pub fn Boot.is_complete_success(self) -> Bool { @outcome is :succeeded and not @steps.has(:gap) }
 
