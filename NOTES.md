@@ -9,6 +9,11 @@
   boot, in the boots that have both. So the order after a declared restart is only checked for codes
   that are new to the boot.
 - **What do the real adapters send?** SPEC.md gives no format, so README.md defines one.
+- **Could an adapter count its sessions upward, and begin one whenever its clock goes back?** Rule 5
+  needs an order to restore, and today's datagrams don't give one in two cases. Two sessions that are
+  both new are taken in the order that they're first heard, and if that's wrong, the live one's next
+  minute becomes a gap. And if a checkpoint whose clock has gone back overtakes a heartbeat, a hang
+  that only that heartbeat showed is missed.
 
 ## Rules that must always hold
 1. An ordering is learned only if every complete, successful boot of that firmware obeys it. The
@@ -28,7 +33,8 @@
   slow, and leaves the failures.
 - Codes between a success and the next start are ignored.
 - A missing datagram is awaited for 2 seconds, or until more than 64 later ones have come. After that
-  it's stale. So are an ended session's datagrams, for a minute.
+  it's stale. A new session waits in the same way for the end of the old one, whose datagrams are
+  then stale for a minute.
 - After a gap, a boot is only checked for unfamiliar codes, repeats and how it ended.
 - A code repeats if it comes twice with no declared restart or gap in between.
 - Failures are judged by the model as it is when they're asked for. One good boot is enough for a model.

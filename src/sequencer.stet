@@ -4,7 +4,8 @@ import ./datagram { Checkpoint, Datagram }
 import ./terms { Millis, Name }
 
 // A missing datagram is given up for lost after this long, or once more than `max_held` later ones
-// are waiting for it.
+// are waiting for it. A new session waits in the same way, since it may have overtaken the end of
+// the old one.
 const reorder_wait = 2s
 const max_held = 64
 
@@ -25,7 +26,7 @@ data EndedSession { session: u32, until: Moment }
 pub type Sequencer {
   session: u32,
   next: Int = 0,
-  held: List<Held> = [],  // These are sorted by sequence number.
+  held: List<Held> = [],  // These are in the order that they came.
   ended: List<EndedSession> = [],
   pub readonly gaps: Int = 0,
   pub readonly stale: Int = 0,  // Datagrams that came twice, or too late to use.
@@ -46,12 +47,9 @@ pub fn Sequencer.receive(edit self, received: Datagram, now: Moment) -> List<Eve
     return []
   }
 
+  @held.push(Held { datagram: received, until: now + reorder_wait })
   var events = List<Event>()
-  if received.session != @session { @begin_session(received.session, now, edit events) }
-
-  position = @held.partition_point(held => held.datagram.sequence <= received.sequence)
-  @held.insert(position, Held { datagram: received, until: now + reorder_wait })
-  while @is_first_in_order() or @held.size > max_held { @deliver_first(edit events) }
+  while @has_one_in_order() or @held.size > max_held { @move_on(now, edit events) }
 
   events
 }
@@ -59,7 +57,7 @@ pub fn Sequencer.receive(edit self, received: Datagram, now: Moment) -> List<Eve
 // Gives up on datagrams that are overdue, and returns the events that were waiting for them.
 pub fn Sequencer.release(edit self, now: Moment) -> List<Event> {
   var events = List<Event>()
-  while @is_first_in_order() or @held.any(held => held.until <= now) { @deliver_first(edit events) }
+  while @has_one_in_order() or @held.any(held => held.until <= now) { @move_on(now, edit events) }
 
   events
 }
@@ -68,13 +66,25 @@ fn Sequencer.is_holding(self, received: Datagram) -> Bool {
   @held.any(held => held.datagram == received)
 }
 
-fn Sequencer.is_first_in_order(self) -> Bool {
-  @held.first() is some(first) and first.datagram.sequence <= @next
+fn Sequencer.has_one_in_order(self) -> Bool {
+  @held.any(held => held.datagram.session == @session and held.datagram.sequence <= @next)
+}
+
+// Delivers the earliest datagram of this session, or if none is held, begins the next session.
+fn Sequencer.move_on(edit self, now: Moment, edit events: List<Event>) {
+  match @find_earliest() {
+    some(position) => @deliver(@held.remove(position).datagram, edit events)
+    none => @begin_session(@held[0].datagram.session, now, edit events)
+  }
+}
+
+fn Sequencer.find_earliest(self) -> Int? {
+  position =
+    try @held.find_min_by(held => (held.datagram.session != @session, held.datagram.sequence))
+  if @held[position].datagram.session == @session { position } else { none }
 }
 
 fn Sequencer.begin_session(edit self, session: u32, now: Moment, edit events: List<Event>) {
-  while not @held.is_empty() { @deliver_first(edit events) }
-
   if @ended.size >= max_ended_sessions { _ = @ended.remove(0) }
   @ended.push(EndedSession { session: @session, until: now + straggler_wait })
   @session = session
@@ -82,8 +92,7 @@ fn Sequencer.begin_session(edit self, session: u32, now: Moment, edit events: Li
   events.push(:new_session)
 }
 
-fn Sequencer.deliver_first(edit self, edit events: List<Event>) {
-  first = @held.remove(0).datagram
+fn Sequencer.deliver(edit self, first: Datagram, edit events: List<Event>) {
   if first.sequence > @next {
     events.push(:gap)
     @gaps += 1

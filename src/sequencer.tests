@@ -51,13 +51,25 @@ test "only so many datagrams wait for a missing one" {
   expect sequencer.due() is none
 }
 
-test "a new session starts from 0, and the old one is ignored for a minute" {
+test "a new session starts from 0 after two seconds, and the old one is ignored for a minute" {
   var sequencer = Sequencer(1)
   _ = sequencer.receive(numbered(1), start)
-  expect shown(sequencer.receive(numbered(0, session: 9), start)) == "gap 1 new 0"
-  expect shown(sequencer.receive(numbered(2), start + 59s)) == ""
-  expect shown(sequencer.receive(numbered(3), start + 1m)) == "new"
-  expect shown(sequencer.release(start + 2m)) == "gap 3"
+  expect shown(sequencer.receive(numbered(0, session: 9), start)) == ""
+  expect shown(sequencer.release(start + 1999ms)) == ""
+  expect shown(sequencer.release(start + 2s)) == "gap 1 new 0"
+  expect shown(sequencer.receive(numbered(2), start + 61s)) == "" and sequencer.due() is none
+  expect shown(sequencer.receive(numbered(3), start + 62s)) == ""
+  expect shown(sequencer.release(start + 64s)) == "new gap 3"
+}
+
+test "only so many datagrams of a new session wait for the old one" {
+  var sequencer = Sequencer(1)
+  for first in 0..max_held {
+    expect sequencer.receive(numbered(u8(first), session: 9), start).is_empty()
+  }
+
+  expect shown(sequencer.receive(numbered(max_held, session: 9), start)).starts_with("new 0 1 2")
+  expect sequencer.due() is none and sequencer.gaps == 0
 }
 
 type Small = u8 where it < 12
