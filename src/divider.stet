@@ -58,7 +58,7 @@ pub fn Divider.apply(edit self, event: Event, lab: Lab, now: Moment) -> List<Boo
   }
 
   // A loss is marked in the boot that was open, and doesn't undo its hang.
-  claim if event is :gap | :new_session and old @open is some(before) {
+  claim if event is :gap(_) | :new_session(_) and old @open is some(before) {
     (result.first() else @open) is some(boot)
       and boot.number == before.number
       and boot.steps.last() == :gap
@@ -68,8 +68,8 @@ pub fn Divider.apply(edit self, event: Event, lab: Lab, now: Moment) -> List<Boo
   var ended = List<Boot>()
   match event {
     :idle(at) => @pass_time(at, lab.hang_after)
-    :gap => @add_gap(edit ended)
-    :new_session => @lose_track(edit ended)
+    :gap(_) => @add_gap(edit ended)
+    :new_session(_) => @lose_track(edit ended)
     :checkpoint(firmware, checkpoint) => {
       if checkpoint.at < @last_at { @lose_track(edit ended) }
       @pass_time(checkpoint.at, lab.hang_after)

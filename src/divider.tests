@@ -18,9 +18,9 @@ fn divide(script: Str) -> Text {
     }
 
     event: Event = match word {
-      "gap" => :gap
+      "gap" => :gap(1)
       "idle" => :idle(at)
-      "new" => :new_session
+      "new" => :new_session(2)
       else => {
         at += 1
         :checkpoint(firmware, Checkpoint {

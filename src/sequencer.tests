@@ -12,8 +12,8 @@ fn shown(events: [Event]) -> Text {
   words: List<Text> = events.map(event => match event {
     :checkpoint(_, checkpoint) => "{checkpoint.code}"
     :idle(_) => "idle"
-    :gap => "gap"
-    :new_session => "new"
+    :gap(_) => "gap"
+    :new_session(_) => "new"
   })
 
   words.join(" ")
