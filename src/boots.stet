@@ -34,3 +34,11 @@ pub fn Boot.is_complete_success(self) -> Bool { @outcome is :succeeded and not @
 pub fn Boot.restarts(self) -> Int { @steps.count(step => step is :restart) }
 
 pub fn Boot.has_failed(self) -> Bool { @outcome is :hung | :reset }
+
+// Whether this is the same boot at a later time. It has all the steps that it had, or else a gap,
+// so a gap is never forgotten.
+pub spec fn Boot.continues(self, earlier: Boot) -> Bool {
+  @number == earlier.number
+    and @firmware == earlier.firmware
+    and (@steps.has(:gap) or (earlier.steps.is_prefix_of(@steps) and not earlier.steps.has(:gap)))
+}

@@ -27,6 +27,8 @@ pub type Divider {
   last_at: Millis = 0,       // The time of the latest checkpoint.
   is_stalled: Bool = false,  // Whether the open boot is known to have been quiet for too long.
 }
+  claim if @open is none { not @is_stalled } else { @next_start is not :after_success }
+  claim if @open is some(boot) { boot.number == @boot_count }
 
 pub Divider is store.Row
 
@@ -65,6 +67,29 @@ pub fn Divider.apply(edit self, event: Event, lab: Lab, now: Moment) -> List<Boo
       and (boot.outcome is :hung or not old @is_stalled)
   }
 
+  // It's also marked in the boot that gets the next checkpoint, even if that's a new one.
+  spec is_recorded =
+    event is :checkpoint(_, checkpoint) and (old self).records(lab.catalog.role(checkpoint.code))
+  claim if event is :gap(_) | :new_session(_) { @is_just_after_loss() }
+  claim if (old self).is_just_after_loss() {
+    if is_recorded {
+      (@open else result.last()) is some(boot) and boot.steps.has(:gap)
+    } else {
+      @is_just_after_loss()
+    }
+  }
+
+  // A checkpoint that comes is put in a boot, and a boot only loses one by getting a gap.
+  claim if is_recorded and event is :checkpoint(firmware, checkpoint) {
+    (@open else result.last()) is some(boot)
+      and boot.firmware == firmware
+      and boot.steps.last() == :checkpoint(checkpoint.code, checkpoint.at)
+  }
+
+  claim if old @open is some(before) {
+    (result.first() else @open) is some(boot) and boot.continues(before)
+  }
+
   var ended = List<Boot>()
   match event {
     :idle(at) => @pass_time(at, lab.hang_after)
@@ -85,8 +110,19 @@ spec fn Divider.is_on_time(self, firmware: Name, at: Int, hang_after: Duration) 
   @open is some(boot)
     and boot.firmware == firmware
     and not @is_stalled
-    and @next_start is not :after_success
     and 0 <= at - @last_at < hang_after.ms()
+}
+
+// Whether a code with this role would be part of a boot.
+spec fn Divider.records(self, role: Role) -> Bool {
+  role is :start or (role is not :ignore and @next_start is not :after_success)
+}
+
+// Whether no checkpoint has been recorded since the latest gap or new session.
+spec fn Divider.is_just_after_loss(self) -> Bool {
+  @next_start is :uncertain
+    and not @is_stalled
+    and if @open is some(boot) { boot.steps.last() == :gap }
 }
 
 fn Divider.looks_hung(self) -> Bool {
@@ -161,8 +197,8 @@ fn Divider.ending_before(self, firmware: Name, role: Role) -> Outcome? {
 
 // A boot begins with a gap if its start code wasn't seen, or might only be a declared restart.
 fn Divider.begin(edit self, firmware: Name, role: Role, now: Moment) {
-  if role is not :start { @next_start = :uncertain }
-  steps: List<Step> = if @next_start is :uncertain { [:gap] } else { [] }
+  steps: List<Step> = if role is not :start or @next_start is :uncertain { [:gap] } else { [] }
+  @next_start = if role is :start { :undeclared } else { :uncertain }
   @boot_count += 1
   @open = Boot { number: @boot_count, firmware, began: now, steps }
 }
