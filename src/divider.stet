@@ -90,6 +90,17 @@ pub fn Divider.apply(edit self, event: Event, lab: Lab, now: Moment) -> List<Boo
     (result.first() else @open) is some(boot) and boot.continues(before)
   }
 
+  // A boot that's shown as hung stays so, unless it goes on itself. A power cycle doesn't count.
+  claim if (old self).current()?.outcome == :hung {
+    (result.first() else @current()) is some(boot)
+      and if boot.outcome is not :hung {
+        event is :checkpoint(_, checkpoint)
+          and boot.steps.last() == :checkpoint(checkpoint.code, checkpoint.at)
+          and boot.outcome is :booting | :succeeded
+          and not (old @is_stalled and lab.catalog.role(checkpoint.code) is :start)
+      }
+  }
+
   var ended = List<Boot>()
   match event {
     :idle(at) => @pass_time(at, lab.hang_after)
@@ -103,6 +114,32 @@ pub fn Divider.apply(edit self, event: Event, lab: Lab, now: Moment) -> List<Boo
   }
 
   ended
+}
+
+// The sequencer puts checkpoints in order, but a heartbeat may come twice, or be overtaken and then
+// come late or not at all. That changes nothing, as long as the adapter's clock runs forward.
+pub proof fn an_overtaken_heartbeat_changes_nothing(
+  divider: Divider,
+  lab: Lab,
+  now: Moment,
+  at: Millis,
+  later: Event,
+) {
+  require lab.hang_after >= 1ms
+  require (later is :idle(then) and at <= then)
+    or (later is :checkpoint(_, checkpoint) and at <= checkpoint.at)
+
+  claim divider.after(:idle(at), lab, now).0.after(later, lab, now)
+    == divider.after(later, lab, now)
+  claim if later is :idle(_) {
+    divider.after(later, lab, now).0.after(:idle(at), lab, now) == divider.after(later, lab, now)
+  }
+}
+
+// This is `apply` in a form that a claim can call.
+fn Divider.after(take self, event: Event, lab: Lab, now: Moment) -> (Divider, List<Boot>) {
+  ended = @apply(event, lab, now)
+  (self, ended)
 }
 
 // Whether a checkpoint is from the open boot's firmware, and within the hang limit of its last one.
