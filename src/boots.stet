@@ -23,8 +23,8 @@ pub fn Step.code(self) -> Code? {
 
 pub fn Boot.codes(self) -> List<Code> {
   // The claims on learning and skipping speak of this list, so it mustn't drop or move a code.
-  claim result
-    == @steps.filter_map(step => if step is :checkpoint(code, _) { some(code) } else { none })
+  claim result == codes_of(@steps)
+  claim every code: Code { result.has(code) == reaches(@steps, code) }
 
   @steps.filter_map(step => step.code())
 }
@@ -41,4 +41,28 @@ pub spec fn Boot.continues(self, earlier: Boot) -> Bool {
   @number == earlier.number
     and @firmware == earlier.firmware
     and (@steps.has(:gap) or (earlier.steps.is_prefix_of(@steps) and not earlier.steps.has(:gap)))
+}
+
+pub spec fn codes_of(steps: [Step]) -> [Code] {
+  steps.filter_map(step => if step is :checkpoint(code, _) { some(code) } else { none })
+}
+
+pub spec fn Step.is_code(self, code: Code) -> Bool { self is :checkpoint(own, _) and own == code }
+
+pub spec fn reaches(steps: [Step], code: Code) -> Bool {
+  any step in steps { step.is_code(code) }
+}
+
+// Whether step number `at` is `code` again, with no restart or gap since the last time.
+pub spec fn repeats_at(steps: [Step], at: Int, code: Code) -> Bool {
+  0 <= at < steps.size and steps[at].is_code(code) and is_in_run(steps, at, code)
+}
+
+// Whether `code` is among the unbroken run of checkpoints that leads up to step number `end`.
+pub spec fn is_in_run(steps: [Step], end: Int, code: Code) -> Bool {
+  decreases end
+
+  0 < end <= steps.size
+    and steps[end - 1] is :checkpoint(own, _)
+    and (own == code or is_in_run(steps, end - 1, code))
 }

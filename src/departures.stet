@@ -1,5 +1,5 @@
 // Finds where a failed boot first departed from its firmware's model.
-import ./boots { Boot }
+import ./boots { codes_of, is_in_run, reaches, repeats_at, Boot, Step }
 import ./models { Model }
 import ./terms { Code }
 
@@ -14,11 +14,69 @@ pub type Departure =
 // After a gap, it's only the first departure that could be seen.
 pub data Finding { departure: Departure, is_after_gap: Bool }
 
+// Whether the finding is true of the boot, and nothing was wrong before it.
+pub spec fn is_first_departure(model: Model, boot: Boot, finding: Finding) -> Bool {
+  steps = boot.steps
+  match finding.departure {
+    :hung_after(code) =>
+      boot.outcome is :hung and only_ends_badly(model, steps, code, finding.is_after_gap)
+    :reset_after(code) =>
+      boot.outcome is :reset and only_ends_badly(model, steps, code, finding.is_after_gap)
+    :skipped(_) | :out_of_order(_, _) | :repeated(_) | :unfamiliar(_) => any at in 0..steps.size {
+      departs_at(model, steps, at, finding.departure)
+        and is_normal_until(model, steps, at)
+        and finding.is_after_gap == steps[..at].has(:gap)
+    }
+  }
+}
+
+spec fn only_ends_badly(model: Model, steps: [Step], last: Code, is_after_gap: Bool) -> Bool {
+  is_normal_until(model, steps, steps.size)
+    and codes_of(steps).last() == last
+    and is_after_gap == steps[..steps.size - 1].has(:gap)
+}
+
+spec fn is_normal_until(model: Model, steps: [Step], end: Int) -> Bool {
+  every at in 0..end {
+    every departure: Departure { not departs_at(model, steps, at, departure) }
+  }
+}
+
+// Whether step number `at` shows this departure. Nothing departs from an empty model.
+spec fn departs_at(model: Model, steps: [Step], at: Int, departure: Departure) -> Bool {
+  some(:checkpoint(code, _)) = steps.get(at) else return false
+  earlier = steps[..at]
+  is_first_appearance = not reaches(earlier, code) and not earlier.has(:gap)
+  model.known.size > 0 and match departure {
+    :unfamiliar(odd) => odd == code and not model.known.has(code)
+    :repeated(again) => repeats_at(steps, at, again) and not model.repeating.has(again)
+    :skipped(needed) => is_first_appearance
+      and model.order.holds(needed, code)
+      and model.required.has(needed)
+      and surely_lacks(steps, needed)
+    :out_of_order(early, overtaken) => is_first_appearance
+      and model.order.holds(overtaken, early)
+      and not reaches(earlier, overtaken)
+      and if code == early {
+        model.required.has(overtaken) and not surely_lacks(steps, overtaken)
+      } else {
+        code == overtaken and reaches(earlier, early)
+      }
+    :hung_after(_) | :reset_after(_) => false
+  }
+}
+
+spec fn surely_lacks(steps: [Step], code: Code) -> Bool {
+  not reaches(steps, code) and not steps.has(:gap)
+}
+
 // Returns none for a boot that hasn't failed.
 pub fn first_departure(model: Model, boot: Boot) -> Finding? {
   claim if result?.departure is some(:skipped(code)) {
     not boot.steps.has(:gap) and not boot.codes().has(code) and model.required.has(code)
   }
+
+  claim if result is some(finding) { is_first_departure(model, boot, finding) }
 
   // Every failure is in some group.
   claim (result is not none) == (boot.outcome is :hung | :reset and not boot.codes().is_empty())
@@ -35,10 +93,20 @@ pub fn first_departure(model: Model, boot: Boot) -> Finding? {
 }
 
 fn first_wrong_step(model: Model, boot: Boot) -> Finding? {
+  claim match result {
+    none => is_normal_until(model, boot.steps, boot.steps.size)
+    some(finding) => is_first_departure(model, boot, finding)
+  }
+
   if model.known.is_empty() { return none }
 
   var reached = Set<Code>(), since_restart = Set<Code>(), is_after_gap = false
-  for step in boot.steps {
+  for at, step in boot.steps {
+    invariant every code: Code { reached.has(code) == reaches(boot.steps[..at], code) }
+    invariant every code: Code { since_restart.has(code) == is_in_run(boot.steps, at, code) }
+    invariant is_after_gap == boot.steps[..at].has(:gap)
+    invariant is_normal_until(model, boot.steps, at)
+
     :checkpoint(code, _) = step else {
       since_restart.clear()  // A gap may hide a restart.
       if step is :gap { is_after_gap = true }
@@ -65,6 +133,27 @@ fn first_wrong_step(model: Model, boot: Boot) -> Finding? {
 
 // What's wrong with reaching `code` when just the codes in `reached` have come before it.
 fn misplacement(model: Model, boot: Boot, reached: Set<Code>, code: Code) -> Departure? {
+  claim match result {
+    none => (every needed in model.required {
+      reached.has(needed) or not model.order.holds(needed, code)
+    })
+      and every earlier: Code {
+        not (reached.has(earlier) and model.order.holds(code, earlier))
+      }
+    some(:skipped(needed)) => model.required.has(needed)
+      and model.order.holds(needed, code)
+      and surely_lacks(boot.steps, needed)
+    some(:out_of_order(early, overtaken)) => model.order.holds(overtaken, early)
+      and if code == early {
+        model.required.has(overtaken)
+          and not reached.has(overtaken)
+          and not surely_lacks(boot.steps, overtaken)
+      } else {
+        code == overtaken and reached.has(early)
+      }
+    some(_) => false
+  }
+
   for needed in model.required {
     if reached.has(needed) or not model.order.holds(needed, code) { continue }
     may_come_later = boot.codes().has(needed) or boot.steps.has(:gap)
