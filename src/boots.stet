@@ -53,6 +53,10 @@ pub spec fn reaches(steps: [Step], code: Code) -> Bool {
   any step in steps { step.is_code(code) }
 }
 
+pub spec fn repeats(steps: [Step], code: Code) -> Bool {
+  any at in 0..steps.size { repeats_at(steps, at, code) }
+}
+
 // Whether step number `at` is `code` again, with no restart or gap since the last time.
 pub spec fn repeats_at(steps: [Step], at: Int, code: Code) -> Bool {
   0 <= at < steps.size and steps[at].is_code(code) and is_in_run(steps, at, code)
@@ -65,4 +69,31 @@ pub spec fn is_in_run(steps: [Step], end: Int, code: Code) -> Bool {
   0 < end <= steps.size
     and steps[end - 1] is :checkpoint(own, _)
     and (own == code or is_in_run(steps, end - 1, code))
+}
+
+// Whether two boots begin with the same `count` steps, apart from their times.
+pub spec fn begin_alike(steps: [Step], others: [Step], count: Int) -> Bool {
+  0 <= count <= min(steps.size, others.size) and every at in 0..count {
+    if steps[at] is :checkpoint(code, _) {
+      others[at].is_code(code)
+    } else {
+      others[at] == steps[at]
+    }
+  }
+}
+
+pub proof fn alike_boots_reach_the_same(steps: [Step], others: [Step], count: Int) {
+  require begin_alike(steps, others, count)
+  claim steps[..count].has(:gap) == others[..count].has(:gap)
+  claim every code: Code {
+    reaches(steps[..count], code) == reaches(others[..count], code)
+  }
+
+  claim every code: Code {
+    is_in_run(steps, count, code) == is_in_run(others, count, code)
+  }
+
+  decreases count
+
+  if count > 0 { alike_boots_reach_the_same(steps, others, count - 1) }
 }

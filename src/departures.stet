@@ -1,6 +1,7 @@
 // Finds where a failed boot first departed from its firmware's model.
-import ./boots { codes_of, is_in_run, reaches, repeats_at, Boot, Step }
+import ./boots { begin_alike, codes_of, is_in_run, reaches, repeats, repeats_at, Boot, Step }
 import ./models { Model }
+import ./orderings { reaches_before }
 import ./terms { Code }
 
 pub type Departure =
@@ -166,4 +167,58 @@ fn misplacement(model: Model, boot: Boot, reached: Set<Code>, code: Code) -> Dep
   }
 
   none
+}
+
+// Whatever a failed boot is blamed for, no boot that the model has learned from did it.
+pub proof fn no_good_boot_did_it(model: Model, good: [Step], failed: Boot, finding: Finding) {
+  require model.allows_for(good), is_first_departure(model, failed, finding)
+  claim match finding.departure {
+    :skipped(code) => reaches(good, code)
+    :out_of_order(early, overtaken) => not reaches_before(codes_of(good), early, overtaken)
+    :repeated(code) => not repeats(good, code)
+    :unfamiliar(code) => not reaches(good, code)
+    :hung_after(_) | :reset_after(_) => failed.outcome is not :succeeded
+  }
+}
+
+// For as long as a boot does just as a learned one did, it hasn't departed.
+pub proof fn following_a_good_boot_is_normal(
+  model: Model,
+  good: [Step],
+  steps: [Step],
+  at: Size,
+  departure: Departure,
+) {
+  require model.allows_for(good), begin_alike(steps, good, at + 1)
+  claim not departs_at(model, steps, at, departure)
+
+  boots.alike_boots_reach_the_same(steps, good, at)
+  if good[at] is :checkpoint(code, _) {
+    prove reaches(good, code) and reaches(good[..at + 1], code)
+    match departure {
+      :skipped(needed) => comes_first(good, at + 1, code, needed)
+      :out_of_order(early, overtaken) =>
+        comes_first(good, if code == early { at + 1 } else { at }, early, overtaken)
+      :repeated(again) => {
+        prove if repeats_at(steps, at, again) { repeats_at(good, at, again) }
+      }
+      :unfamiliar(_) | :hung_after(_) | :reset_after(_) => {}
+    }
+  }
+}
+
+proof fn comes_first(steps: [Step], end: Int, early: Code, late: Code) {
+  require 0 <= end <= steps.size
+  claim if reaches(steps[..end], early)
+      and not reaches(steps[..end], late)
+      and reaches(steps, late) {
+    reaches_before(codes_of(steps), early, late)
+  }
+
+  prove codes_of(steps) == codes_of(steps[..end]) + codes_of(steps[end..])
+  prove every code: Code {
+    codes_of(steps[..end]).has(code) == reaches(steps[..end], code)
+  }
+
+  prove codes_of(steps).has(late) == reaches(steps, late)
 }

@@ -1,6 +1,6 @@
 // What's normal for one firmware, as its complete, successful boots show it.
 import server/store
-import ./boots { Boot, Step }
+import ./boots { codes_of, is_in_run, reaches, repeats, repeats_at, Boot, Step }
 import ./orderings { reaches_before, Orderings }
 import ./terms { Code }
 
@@ -22,29 +22,38 @@ pub fn Model.usual_order(self) -> List<Code> {
   @known.keys().sorted_by(code => counts.get(code) else 0)
 }
 
-// Whether the model allows for a boot with these codes. `learn` makes this true, and keeps it so.
-pub spec fn Model.allows_for(self, codes: [Code]) -> Bool {
-  @known.size > 0 and (every code in @required { codes.has(code) }) and every a: Code, b: Code {
-    if reaches_before(codes, b, a) { @order.rules_out(a, b) }
-  }
+// Whether the model allows for a boot with these steps. `learn` makes this true, and keeps it so.
+pub spec fn Model.allows_for(self, steps: [Step]) -> Bool {
+  @known.size > 0
+    and (every code in @required { reaches(steps, code) })
+    and (every code: Code {
+      if reaches(steps, code) { @known.has(code) }
+    })
+    and (every code: Code {
+      if repeats(steps, code) { @repeating.has(code) }
+    })
+    and every a: Code, b: Code {
+      if reaches_before(codes_of(steps), b, a) { @order.rules_out(a, b) }
+    }
 }
 
-pub proof fn a_learned_boot_obeys_the_model(model: Model, codes: [Code], a: Code, b: Code) {
-  require model.allows_for(codes)
-  claim if model.order.holds(a, b) { not reaches_before(codes, b, a) }
-  claim if model.required.has(a) { codes.has(a) }
+pub proof fn a_learned_boot_obeys_the_model(model: Model, steps: [Step], a: Code, b: Code) {
+  require model.allows_for(steps)
+  claim if model.order.holds(a, b) { not reaches_before(codes_of(steps), b, a) }
+  claim if model.required.has(a) { reaches(steps, a) }
+  claim if not model.repeating.has(a) { not repeats(steps, a) }
 }
 
 pub fn Model.learn(edit self, boot: Boot) {
   // It learns from every complete, successful boot, and from no other.
   claim if boot.outcome is :succeeded and not boot.steps.has(:gap) {
-    boot.codes().is_empty() or @allows_for(boot.codes())
+    boot.codes().is_empty() or @allows_for(boot.steps)
   } else {
     identical(self, old self)
   }
 
   // No later boot can make it forget an earlier one.
-  claim every earlier: List<Code> {
+  claim every earlier: List<Step> {
     if (old self).allows_for(earlier) { @allows_for(earlier) }
   }
 
@@ -61,8 +70,15 @@ pub fn Model.learn(edit self, boot: Boot) {
 }
 
 fn repeated_codes(steps: [Step]) -> Set<Code> {
+  claim every code: Code { result.has(code) == repeats(steps, code) }
+
   var since_restart = Set<Code>(), repeated = Set<Code>()
-  for step in steps {
+  for done, step in steps {
+    invariant every code: Code { since_restart.has(code) == is_in_run(steps, done, code) }
+    invariant every code: Code {
+      repeated.has(code) == any at in 0..done { repeats_at(steps, at, code) }
+    }
+
     match step {
       :checkpoint(code, _) => if not since_restart.add(code) { repeated.add(code) }
       :restart | :gap => since_restart.clear()
