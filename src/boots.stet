@@ -84,6 +84,7 @@ pub spec fn begin_alike(steps: [Step], others: [Step], count: Int) -> Bool {
 
 pub proof fn alike_boots_reach_the_same(steps: [Step], others: [Step], count: Int) {
   require begin_alike(steps, others, count)
+  claim codes_of(steps[..count]) == codes_of(others[..count])
   claim steps[..count].has(:gap) == others[..count].has(:gap)
   claim every code: Code {
     reaches(steps[..count], code) == reaches(others[..count], code)

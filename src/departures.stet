@@ -222,3 +222,23 @@ proof fn comes_first(steps: [Step], end: Int, early: Code, late: Code) {
 
   prove codes_of(steps).has(late) == reaches(steps, late)
 }
+
+// So a finding can be remembered, and used for another boot that went the same way.
+pub proof fn times_are_ignored(model: Model, boot: Boot, other: Boot) {
+  require boot.outcome == other.outcome, boot.steps.size == other.steps.size
+  require begin_alike(boot.steps, other.steps, boot.steps.size)
+  claim codes_of(boot.steps) == codes_of(other.steps)
+  claim every finding: Finding {
+    if is_first_departure(model, boot, finding) { is_first_departure(model, other, finding) }
+  }
+
+  size = boot.steps.size
+  boots.alike_boots_reach_the_same(boot.steps, other.steps, size)
+  prove every at in 0..size {
+    boot.steps[..at].has(:gap) == other.steps[..at].has(:gap) and every departure: Departure {
+      departs_at(model, boot.steps, at, departure) == departs_at(model, other.steps, at, departure)
+    }
+  } by {
+    boots.alike_boots_reach_the_same(boot.steps, other.steps, at)
+  }
+}

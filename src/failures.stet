@@ -1,6 +1,6 @@
 // Groups a firmware's failed boots by their first departure.
-import ./boots { Boot, Outcome, Step }
-import ./departures { Departure, Finding }
+import ./boots { Boot, Step }
+import ./departures { first_departure, is_first_departure, Departure, Finding }
 import ./models { Model }
 import ./terms { Name }
 
@@ -17,13 +17,31 @@ pub type Failures {
   model: Model,
   groups: Map<Departure, Group> = Map(),
   // A bad firmware fails the same way all night, so each way is judged just once.
-  findings: Map<(Outcome, List<Step>), Finding?> = Map(),
+  findings: Map<Boot, Finding> = Map(),
 }
+  claim every shape, finding in @findings { first_departure(@model, shape) == finding }
+  claim every departure, group in @groups { group.departure == departure }
 
 pub fn Failures.new(take model: Model) -> Failures { Failures { model } }
 
 // Add each board's boots in order. One that hasn't failed is left out.
 pub fn Failures.add(edit self, board: Name, boot: Boot) {
+  // A failure is counted in the group of its first departure, and no other group changes.
+  spec found = first_departure(old @model, shape_of(boot))
+  claim (found is not none) == (boot.outcome is :hung | :reset and not boot.codes().is_empty())
+  claim if found is some(finding) {
+    before = (old @groups).get(finding.departure) else Group { departure: finding.departure }
+    is_first_departure(@model, boot, finding)
+      and @groups.get(finding.departure) is some(group)
+      and group.boots == before.boots + 1
+      and group.after_gap == before.after_gap + (if finding.is_after_gap { 1 } else { 0 })
+      and group.latest.get(board) == boot.number
+  }
+
+  claim every other: Departure {
+    found?.departure == other or @groups.get(other) == (old @groups).get(other)
+  }
+
   Finding { departure, is_after_gap } = @judge(boot) else return
   edit group = @groups.get_or_insert(departure, Group { departure })
   group.boots += 1
@@ -32,17 +50,34 @@ pub fn Failures.add(edit self, board: Name, boot: Boot) {
 }
 
 pub fn Failures.largest_first(self) -> List<Group> {
+  claim is_permutation(result, @groups.values())
+
   @groups.values().sorted_by(group => -group.boots)
 }
 
 fn Failures.judge(edit self, boot: Boot) -> Finding? {
-  shape = (boot.outcome, boot.steps.map(step => without_time(step)))
+  claim result == first_departure(@model, shape_of(boot))
+  claim (result is not none) == (boot.outcome is :hung | :reset and not boot.codes().is_empty())
+  claim if result is some(finding) { is_first_departure(@model, boot, finding) }
+
+  shape = shape_of(boot)
+  proof departures.times_are_ignored(@model, shape, boot)
   if @findings.get(shape) is some(known) { return known }
   if @findings.size >= max_remembered { @findings.clear() }
 
-  finding = departures.first_departure(@model, boot)
+  finding = try first_departure(@model, shape)
   @findings[shape] = finding
   finding
+}
+
+// This is the same for any two boots that went the same way.
+fn shape_of(boot: Boot) -> Boot {
+  Boot {
+    ..boot,
+    number: 0,
+    began: Moment.epoch(),
+    steps: boot.steps.map(step => without_time(step)),
+  }
 }
 
 fn without_time(step: Step) -> Step {
