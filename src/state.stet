@@ -1,7 +1,7 @@
 // The stored data, and the changes that datagrams make to it.
 import server/saved_state
 import server/store
-import ./boots { Boot }
+import ./boots { codes_of, Boot }
 import ./datagram { Datagram }
 import ./divider { Divider, Lab }
 import ./models { Model }
@@ -70,8 +70,24 @@ pub State is saved_state.Stored {
   fn rules(before: State, after: State, edit tx: saved_state.Tx) {
     boots_are_fixed = after.boots.all_old_rows(before.boots, _ => false)
     tx.guard_rule("a boot that has ended is never changed or removed", boots_are_fixed)
+
+    proved require if before.has_learned_all() { after.has_learned_all() }
   }
 }
+
+// Whether each firmware's saved model allows for every complete, successful boot that's saved.
+spec fn State.has_learned_all(self) -> Bool {
+  every id: BootId {
+    if @boots.row(id) is some(boot)
+        and boot.outcome is :succeeded
+        and not boot.steps.has(:gap)
+        and codes_of(boot.steps).size > 0 {
+      @models.row(boot.firmware) is some(model) and model.allows_for(boot.steps)
+    }
+  }
+}
+
+pub proof fn a_new_state_has_learned_all() { claim State {}.has_learned_all() }
 
 // Returns false if there's no room for another board or firmware.
 pub fn State.receive(edit self, received: Datagram, lab: Lab, now: Moment) -> Bool {
@@ -108,6 +124,8 @@ pub fn State.release(edit self, name: Name, lab: Lab, now: Moment) {
 }
 
 fn State.advance(edit self, name: Name, take board: Board, events: [Event], lab: Lab, now: Moment) {
+  claim if (old self).has_learned_all() { @has_learned_all() }
+
   for event in events {
     for boot in board.divider.apply(event, lab, now) { @add_boot(name, boot) }
   }
@@ -116,6 +134,8 @@ fn State.advance(edit self, name: Name, take board: Board, events: [Event], lab:
 }
 
 fn State.add_boot(edit self, board: Name, boot: Boot) {
+  claim if (old self).has_learned_all() { @has_learned_all() }
+
   @boots.insert((board, boot.number), boot)
   edit tally = @firmwares.get_to_edit(boot.firmware) else panic("`receive` added the firmware")
   tally.add(boot)
