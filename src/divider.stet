@@ -101,6 +101,10 @@ pub fn Divider.apply(edit self, event: Event, lab: Lab, now: Moment) -> List<Boo
       }
   }
 
+  claim if (old self).current() is some(before) {
+    (result.first() else @current()) is some(boot) and keeps_hang(before, boot)
+  }
+
   var ended = List<Boot>()
   match event {
     :idle(at) => @pass_time(at, lab.hang_after)
@@ -148,6 +152,16 @@ spec fn Divider.is_on_time(self, firmware: Name, at: Int, hang_after: Duration) 
     and boot.firmware == firmware
     and not @is_stalled
     and 0 <= at - @last_at < hang_after.ms()
+}
+
+// The part of the rule on hangs that can be seen from a boot at two times, however far apart. Its
+// steps stay, and it only stops being hung if it has a new checkpoint, or is too long to show one.
+pub spec fn keeps_hang(earlier: Boot, later: Boot) -> Bool {
+  if later.steps.size > max_steps { return true }
+  earlier.steps.is_prefix_of(later.steps)
+    and if earlier.outcome is :hung and later.outcome is not :hung {
+      any at in earlier.steps.size..later.steps.size { later.steps[at] is :checkpoint(_, _) }
+    }
 }
 
 // Whether a code with this role would be part of a boot.

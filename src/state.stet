@@ -3,7 +3,7 @@ import server/saved_state
 import server/store
 import ./boots { codes_of, Boot }
 import ./datagram { Datagram }
-import ./divider { Divider, Lab }
+import ./divider { keeps_hang, Divider, Lab }
 import ./models { Model }
 import ./sequencer { Event, Sequencer }
 import ./terms { Name }
@@ -72,6 +72,7 @@ pub State is saved_state.Stored {
     tx.guard_rule("a boot that has ended is never changed or removed", boots_are_fixed)
 
     proved require if before.has_learned_all() { after.has_learned_all() }
+    proved require after.keeps_boots_of(before)
   }
 }
 
@@ -88,6 +89,28 @@ spec fn State.has_learned_all(self) -> Bool {
 }
 
 pub proof fn a_new_state_has_learned_all() { claim State {}.has_learned_all() }
+
+// Whether every boot, open or ended, is still there, with its gaps and its hang.
+spec fn State.keeps_boots_of(self, before: State) -> Bool {
+  every name: Name, number: Int {
+    is_kept(
+      before.boot(name, number, before.boards.row(name)?.divider),
+      @boot(name, number, @boards.row(name)?.divider),
+    )
+  }
+}
+
+spec fn State.boot(self, name: Name, number: Int, divider: Divider?) -> Boot? {
+  if @boots.row((name, number)) is some(ended) { return ended }
+  open = try (try divider).current()
+  if open.number == number { open } else { none }
+}
+
+spec fn is_kept(before: Boot?, after: Boot?) -> Bool {
+  if before is some(earlier) {
+    after is some(later) and later.continues(earlier) and keeps_hang(earlier, later)
+  }
+}
 
 // Returns false if there's no room for another board or firmware.
 pub fn State.receive(edit self, received: Datagram, lab: Lab, now: Moment) -> Bool {
@@ -125,16 +148,54 @@ pub fn State.release(edit self, name: Name, lab: Lab, now: Moment) {
 
 fn State.advance(edit self, name: Name, take board: Board, events: [Event], lab: Lab, now: Moment) {
   claim if (old self).has_learned_all() { @has_learned_all() }
+  proved require if @boards.row(name) is some(saved) { identical(saved.divider, board.divider) }
+  claim @keeps_boots_of(old self)
 
   for event in events {
-    for boot in board.divider.apply(event, lab, now) { @add_boot(name, boot) }
+    invariant every id: BootId {
+      id.0 == name or identical(@boots.row(id), (old self).boots.row(id))
+    }
+
+    invariant every number: Int {
+      is_kept((old self).boot(name, number, old board.divider), @boot(name, number, board.divider))
+    }
+
+    @apply(name, edit board.divider, event, lab, now)
   }
 
   @boards.put(name, board)
 }
 
+fn State.apply(edit self, name: Name, edit divider: Divider, event: Event, lab: Lab, now: Moment) {
+  claim if (old self).has_learned_all() { @has_learned_all() }
+  claim every id: BootId {
+    id.0 == name or identical(@boots.row(id), (old self).boots.row(id))
+  }
+
+  claim every number: Int {
+    is_kept((old self).boot(name, number, old divider), @boot(name, number, divider))
+  }
+
+  ended = divider.apply(event, lab, now)
+  for done, boot in ended {
+    invariant every id: BootId {
+      identical(@boots.row(id), (old self).boots.row(id))
+        or (id.0 == name and done > 0 and (old self).boots.row(id) is none)
+    }
+
+    invariant if done > 0 {
+      identical(@boots.row((name, ended[0].number)), some(ended[0]))
+    }
+
+    @add_boot(name, boot)
+  }
+}
+
 fn State.add_boot(edit self, board: Name, boot: Boot) {
   claim if (old self).has_learned_all() { @has_learned_all() }
+  claim (old self).boots.row((board, boot.number)) is none
+  claim identical(@boots.row((board, boot.number)), some(boot))
+  claim @boots.differs_only_at(old @boots, (board, boot.number))
 
   @boots.insert((board, boot.number), boot)
   edit tally = @firmwares.get_to_edit(boot.firmware) else panic("`receive` added the firmware")
