@@ -162,6 +162,18 @@ test "failures are grouped by first departure, and regrouped as more is learned"
   })
 }
 
+test "a report names each kind of wrong step" {
+  with_server(() => {
+    emit(["a v1 1 0 01@1 10@2 20@3 A0@4", "b v1 1 0 01@1 20@2 10@3 01@4 10@5 10@6 01@7 77@8 01@9"])
+    expect ask("FAILURES v1") == """
+      OK 3
+      boots=1 boards=1 after-gap=0 see=b#1 reached 20 before 10
+      boots=1 boards=1 after-gap=0 see=b#2 repeated 10
+      boots=1 boards=1 after-gap=0 see=b#3 unfamiliar 77
+      """
+  })
+}
+
 test "a report counts every failure, over several pages" {
   with_server(() => {
     emit(["a v1 1 0{" 01@1".repeat(251)}"])
@@ -250,6 +262,36 @@ test "whatever fails, a good boot and what it teaches are saved together" {
 
     later = if ask("BOOTS b") == "ERR not-found" { "20 A0" } else { "A0" }
     expect ask("ORDER v1 10") == "OK 2\nfollows 01\nprecedes {later}"
+  })
+}
+
+test "whatever fails while an adapter restarts, a hang that's been reported stays" {
+  with_server(() => {
+    emit(["a v1 1 0 01@1 10@2", "a v1 1 2 idle@70000"])
+    report = "OK 1\nboots=1 boards=1 after-gap=0 see=a#1 hung after 10"
+    expect ask("FAILURES v1") == report
+
+    simulate(() => {
+      emit(["a v1 2 0 01@1"])
+      wait(3s)
+    })
+
+    emit(["a v1 2 1 A0@2"])
+    wait(3s)
+    expect ask("FAILURES v1") == report
+    expect ask("FIRMWARES") == "OK 1\nv1 succeeded=1 learned=0 hung=1 reset=0 unknown=0"
+  })
+}
+
+test "a new session still waits for the old one's heartbeat after a power failure" {
+  with_server(() => {
+    emit(["a v1 1 0 01@0 10@10", "a v1 2 0 01@0"])
+    power_loss()
+    start([])
+    emit(["a v1 1 2 idle@70000"])
+    wait(3s)
+    expect without_dates(ask("BOOTS a"))
+      == "OK 2\na#2 v1 booting restarts=0 gaps=1\na#1 v1 hung restarts=0 gaps=1"
   })
 }
 

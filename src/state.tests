@@ -140,3 +140,35 @@ test "datagrams that come twice or a little late change no boot" (story: Story) 
     story.map(it => Sending { ..it, fate: if it.fate is :lost { :lost } else { :on_time } })
   expect boots_from(story) == boots_from(punctual)
 }
+
+// Only such a boot is learned from, or is said to have skipped a code.
+test "a boot with no gap is just as it would have been if nothing had been lost" (story: Story) {
+  // The last heartbeat shows any loss at the end.
+  lossy = story + [Sending { prelude: none, content: :heartbeat, fate: :on_time }]
+  whole = boots_from(lossy.map(it => Sending { ..it, fate: :on_time }))
+    .map(boot => (boot.firmware, boot.steps.filter(step => step is not :gap), boot.outcome))
+  for boot in boots_from(lossy) {
+    if not boot.steps.has(:gap) { expect whole.has((boot.firmware, boot.steps, boot.outcome)) }
+  }
+}
+
+test "a saved model has learned from its own firmware's boots, and no others" (story: Story) {
+  state = collect(transmit(story))
+  for firmware in state.firmwares.all().keys() {
+    var expected = Model()
+    for boot in boots_of(state) {
+      if boot.firmware == firmware { expected.learn(boot) }
+    }
+
+    expect state.model(firmware) == expected
+  }
+}
+
+test "once there's no room for another firmware, the known ones are still collected" {
+  var state = collect([arrival(0, "v 1 0 01@0")])
+  for number in 2..max_firmwares { state.firmwares.insert("{number}", Tally {}) }
+
+  expect state.receive(arrival(0, "last 1 1 01@1").datagram, helpers.lab(), start)
+  expect not state.receive(arrival(0, "extra 1 2 01@2").datagram, helpers.lab(), start)
+  expect state.receive(arrival(0, "v 1 3 01@3").datagram, helpers.lab(), start)
+}
