@@ -13,7 +13,7 @@ const max_waiting = 100_000
 const max_udp_size = 65_536
 
 // The store limits the size of a change. One datagram can end hundreds of boots, and one overdue
-// board can release dozens of datagrams.
+// board can rewrite a large model.
 const datagrams_per_change = 250
 const releases_per_change = 10
 
@@ -53,7 +53,7 @@ pub fn run(socket: net.Socket, lab: Lab) {
         // Whatever had arrived by this time is saved before anything is given up for lost.
         now = Clock.now()
         save_waiting(lab)
-        release_overdue(lab, now) catch e { Log.line("couldn't save gaps yet: {e}") }
+        release_overdue(lab, now)
       }
     },
   )
@@ -81,13 +81,18 @@ fn save_waiting(lab: Lab) {
 
   // Each change then rewrites only a few boards' rows.
   waiting.sort_by(received => received.board[..])
-  for batch in waiting.chunks(datagrams_per_change) {
+  boards = waiting.map(received => received.board)
+  var done = 0
+  while done < waiting.size {
+    count = database.state().turns_within(datagrams_per_change, boards[done..])
+    batch = waiting[done..done + count]
     saved = tasks.uncanceled(30s, () => save(batch, lab)) catch e {
       Log.line("couldn't save {batch.size} datagrams: {e}")
       0
     }
 
     Inbox.count_batch(saved, batch.size - saved)
+    done += count
   }
 }
 
@@ -103,10 +108,19 @@ fn save(batch: [Datagram], lab: Lab) -> Int {
   })
 }
 
+// A board that can't be saved is tried again next time, and doesn't hold up the later batches.
 fn release_overdue(lab: Lab, now: Moment) {
-  for names in database.state().overdue_boards(now).chunks(releases_per_change) {
+  overdue = database.state().overdue_boards(now)
+  var done = 0
+  while done < overdue.size {
+    names = overdue[done..].first_items(releases_per_change)
+    count = database.state().turns_within(datagrams_per_change, names)
     database.change(rules.no_caller(), (state, _) => {
-      for name in names { state.release(name, lab, now) }
-    })
+      for name in names[..count] { state.release(name, lab, now) }
+    }) catch e {
+      Log.line("couldn't save gaps yet: {e}")
+    }
+
+    done += count
   }
 }

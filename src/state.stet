@@ -140,6 +140,24 @@ pub fn State.overdue_boards(self, now: Moment) -> List<Name> {
   @boards.all_by(it => it.due).through(now).keys()
 }
 
+// How many of these boards' turns can be taken without delivering more than `limit` datagrams, but
+// at least one. A turn is a `receive` or a `release`, and may deliver all that its board is
+// holding.
+pub fn State.turns_within(self, limit: Int, turns: [Name]) -> Int {
+  var datagrams = 0
+  for index, name in turns {
+    datagrams += 1
+    is_first_turn = index == 0 or turns[index - 1] != name
+    if is_first_turn and @boards.get(name) is some(board) {
+      datagrams += board.sequencer.held_count()
+    }
+
+    if datagrams > limit { return max(index, 1) }
+  }
+
+  turns.size
+}
+
 pub fn State.release(edit self, name: Name, lab: Lab, now: Moment) {
   var board = @boards.get(name) else panic("a board is never removed")
   events = board.sequencer.release(now)

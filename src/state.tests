@@ -172,3 +172,15 @@ test "once there's no room for another firmware, the known ones are still collec
   expect not state.receive(arrival(0, "extra 1 2 01@2").datagram, helpers.lab(), start)
   expect state.receive(arrival(0, "v 1 3 01@3").datagram, helpers.lab(), start)
 }
+
+test "the datagrams that a board is holding count toward a change's size, once" {
+  var state = State {}
+  for sequence in 1..=5 {
+    expect state.receive(arrival(0, "v 1 {sequence} 01@1").datagram, helpers.lab(), start)
+  }
+
+  expect state.turns_within(6, ["a", "b"]) == 1
+  expect state.turns_within(8, ["a", "b", "b", "c"]) == 3
+  expect state.turns_within(9, ["a", "b", "b", "c"]) == 4
+  expect state.turns_within(2, ["b", "c"]) == 1
+}

@@ -12,6 +12,7 @@ import time
 ADDRESS = ("127.0.0.1", int(os.environ["PORT"]))
 BOARDS = 200
 BOOTS = int(os.environ.get("BOOTS", 40))
+HOLDING_BOARDS = 20
 GOOD = [0x01, *range(0x100, 0x100 + 148), 0xA0]
 
 
@@ -117,6 +118,22 @@ def check_night(collector):
     collector.expect("SLOWER v1", ["boards=1 worst=b005:100->300ms stage 0120"])
 
 
+def check_held_bursts(collector):
+    """Boards that each hold all the datagrams they can end more boots than fit in one change."""
+    firmware = "w" * 64
+    boards = [f"held{n:060}" for n in range(HOLDING_BOARDS)]
+
+    for board in boards:
+        for n in range(1, 65):  # The first datagram is lost.
+            collector.send(f"BCC1 {board} {firmware} 1 {330 * n}" + " 1@1" * 330)
+
+    deadline = time.monotonic() + 120
+    tally = f"{firmware} succeeded=0 learned=0 hung=0 reset={len(boards) * (64 * 330 - 1)} unknown=0"
+    while tally not in collector.ask("FIRMWARES"):
+        assert time.monotonic() < deadline, collector.ask("FIRMWARES")
+        time.sleep(0.2)
+
+
 def check_limits(collector):
     longest = [0x01, *range(0x1000, 0x1000 + 4094), 0xA0]
     adapter = Adapter(collector, "long", "v2")
@@ -134,13 +151,14 @@ def check_limits(collector):
     assert collector.catch_up(unsaved=0)["dropped"] == 0
     collector.expect(f"LOOPS {'v' * 64}", ["long#12 undeclared resets=404999 last at 01"])
 
+    earlier_boards = BOARDS + HOLDING_BOARDS + 1
     collector.send("x" * 9000)
     for n in range(10_000):
         collector.send(f"BCC1 {n:064} v3 1 0 01@1 01@2".ljust(1472))
     counts = collector.catch_up(unsaved=0)
-    assert (counts["malformed"], counts["dropped"]) == (1, BOARDS + 1), counts
+    assert (counts["malformed"], counts["dropped"]) == (1, earlier_boards), counts
     assert len(collector.ask("BOARDS")) == 10_000
-    assert collector.ask("FAILURES v3")[0].startswith(f"boots={10_000 - BOARDS - 1} ")
+    assert collector.ask("FAILURES v3")[0].startswith(f"boots={10_000 - earlier_boards} ")
     collector.expect("SLOWER v2", [])
 
 
@@ -152,4 +170,5 @@ with Collector() as running:
     check_night(running)
 with Collector() as restarted:
     check_night(restarted)
+    check_held_bursts(restarted)
     check_limits(restarted)
