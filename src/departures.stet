@@ -192,7 +192,6 @@ pub proof fn following_a_good_boot_is_normal(
   require model.allows_for(good), begin_alike(steps, good, at + 1)
   claim not departs_at(model, steps, at, departure)
 
-  boots.alike_boots_reach_the_same(steps, good, at)
   if good[at] is :checkpoint(code, _) {
     prove reaches(good, code) and reaches(good[..at + 1], code)
     match departure {
@@ -214,13 +213,6 @@ proof fn comes_first(steps: [Step], end: Int, early: Code, late: Code) {
       and reaches(steps, late) {
     reaches_before(codes_of(steps), early, late)
   }
-
-  prove codes_of(steps) == codes_of(steps[..end]) + codes_of(steps[end..])
-  prove every code: Code {
-    codes_of(steps[..end]).has(code) == reaches(steps[..end], code)
-  }
-
-  prove codes_of(steps).has(late) == reaches(steps, late)
 }
 
 // So a finding can be remembered, and used for another boot that went the same way.
@@ -233,7 +225,6 @@ pub proof fn times_are_ignored(model: Model, boot: Boot, other: Boot) {
   }
 
   size = boot.steps.size
-  boots.alike_boots_reach_the_same(boot.steps, other.steps, size)
   prove every at in 0..size {
     boot.steps[..at].has(:gap) == other.steps[..at].has(:gap) and every departure: Departure {
       departs_at(model, boot.steps, at, departure) == departs_at(model, other.steps, at, departure)

@@ -49,6 +49,8 @@ pub fn Orderings.observe(edit self, codes: [Code]) {
   var reached = List<Code>()
   for at, code in codes {
     invariant every a: Code { reached.has(a) == codes[..at].has(a) }
+
+    // What earlier boots ruled out stays so.
     invariant every a: Code, b: Code {
       if (old self).rules_out(a, b) { @rules_out(a, b) }
     }

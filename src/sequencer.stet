@@ -62,9 +62,7 @@ pub fn Sequencer.receive(edit self, received: Datagram, now: Moment) -> List<Eve
   @held.push(Held { datagram: received, until: now + reorder_wait })
   var events = List<Event>()
   while @has_one_in_order() or @held.size > max_held {
-    invariant @accounts_for(usable, (old self).position(), events)
     invariant if old @held.size < 64 { @held.size <= 64 and gives_up_nothing(events) }
-    invariant every held in @held { (old @held).has(held) or held.until == now + 2s }
 
     @move_on(now, edit events)
   }
@@ -79,13 +77,7 @@ pub fn Sequencer.release(edit self, now: Moment) -> List<Event> {
   claim every held in @held { now < held.until and (old @held).has(held) }
 
   var events = List<Event>()
-  while @has_one_in_order() or @held.any(held => held.until <= now) {
-    invariant @accounts_for((old self).waiting(), (old self).position(), events)
-    invariant if (old @held).all(held => now < held.until) { gives_up_nothing(events) }
-    invariant every held in @held { (old @held).has(held) }
-
-    @move_on(now, edit events)
-  }
+  while @has_one_in_order() or @held.any(held => held.until <= now) { @move_on(now, edit events) }
 
   events
 }
@@ -151,17 +143,7 @@ fn Sequencer.deliver(edit self, first: Datagram, edit events: List<Event>) {
   match first.body {
     :idle(at) if already_seen == 0 => events.push(:idle(at))
     :checkpoints(checkpoints) if already_seen < checkpoints.size => {
-      spec before = events
-      for count, checkpoint in checkpoints[already_seen..] {
-        invariant every datagrams: List<Datagram>, from: Position {
-          if follow(from, before, datagrams) == some(@position())
-              and datagrams.has(first)
-              and first.session == @session {
-            follow(from, events, datagrams)
-              == some(Position { session: @session, next: @next + count })
-          }
-        }
-
+      for checkpoint in checkpoints[already_seen..] {
         events.push(:checkpoint(first.firmware, checkpoint))
       }
 
