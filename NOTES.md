@@ -10,10 +10,12 @@
   that are new to the boot.
 - **What do the real adapters send?** SPEC.md gives no format, so README.md defines one.
 - **Could an adapter count its sessions upward, and begin one whenever its clock goes back?** Rule 5
-  needs an order to restore, and today's datagrams don't give one in two cases. Two sessions that are
-  both new are taken in the order that they're first heard, and if that's wrong, the live one's next
-  minute becomes a gap. And if a checkpoint whose clock has gone back overtakes a heartbeat, a hang
-  that only that heartbeat showed is missed.
+  needs an order to restore, and today's datagrams don't give one in three cases:
+  - Two sessions that are both new are taken in the order that they're first heard. If that's wrong,
+    the live one's next minute becomes a gap.
+  - A copy that comes over a minute after its session ended looks like a new session, and does the same.
+  - If a checkpoint whose clock has gone back overtakes a heartbeat, a hang that only that heartbeat
+    showed is missed.
 
 ## Rules that must always hold
 1. An ordering is learned only if every complete, successful boot of that firmware obeys it. The

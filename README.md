@@ -63,19 +63,43 @@ to its end, it's `hung after X` or `reset after X`. `after-gap` counts a group's
 checkpoints by then, and so may really have departed earlier. [NOTES.md](NOTES.md) has the finer rules.
 
 ## What's proved, and what's only tested
-These are proved of the functions that parse, divide, learn and judge:
-- Once a model has been given a complete, successful boot, it never holds an ordering that the boot
-  broke, or requires a code that it lacked. No other kind of boot changes the model.
-- A gap is marked in the boot that's open. A code is only called skipped if it's required, the boot
-  doesn't have it, and the boot has no gap. Every hung or reset boot gets a departure.
+These are proved of every change to the saved data, assuming that Stet's store works as it says:
+- Each firmware's model has learned from every saved, complete, successful boot of that firmware. It
+  holds no ordering that one of them broke, requires no code that one lacked, and allows every code
+  and repeat that one had. This starts from an empty store, and isn't checked of data that's read back.
+- No boot disappears, open or ended. It keeps all its steps or else has a gap, and once it has a gap
+  it always will.
+- A hung boot stays hung unless it gets another checkpoint. This leaves out boots of over 4,096 steps.
+
+These are proved of the functions that parse, sequence, divide and judge:
+- No datagram crashes the parser.
+- Within a session, checkpoints are passed on once each, in order and as they were sent. Every jump in
+  their numbers is a gap. No gap or new session passes over a checkpoint that's waiting its turn.
+- There's no gap or new session until some datagram has waited 2 seconds, or 64 are already waiting.
+- A heartbeat that comes twice, or is overtaken by a later heartbeat or checkpoint, changes no boot,
+  if the adapter's clock runs forward.
+- A gap or a new session is marked in the boot that's open, and in the boot that gets the next
+  checkpoint. Every checkpoint goes in a boot, unless it's ignored or comes between a success and
+  the next start.
 - A declared restart keeps the same boot open through the next start code, if nothing is lost, the
   firmware is the same, the adapter's clock runs forward and the board isn't quiet for the hang limit.
-- A gap or an adapter's restart doesn't undo a hang that a heartbeat has shown.
-- No datagram crashes the parser.
+- A hung boot of any length only stops being hung by going on. A gap, an adapter's restart or a start
+  code after the hang limit of quiet doesn't undo it.
+- Every hung or reset boot gets a departure. It's true of the boot and the model, and no earlier step
+  shows one. So `hung after` and `reset after` mean that no step does. A code is only called skipped
+  if it's required, the boot doesn't have it, and the boot has no gap.
+- No boot that the model has learned from did what a failure is blamed for, and a boot hasn't departed
+  for as long as it does just as one of them did.
+- A boot is counted in the group of that departure and no other, even if the finding was remembered
+  from another boot.
 
 That an ended boot never changes is checked on every save.
 
-The rest is only tested. That includes finding the gaps, marking one that falls between boots, keeping
-the mark until a boot ends, giving each boot to its own firmware's model, that the model learns all it
-can, repeats, that normal behavior is never a departure, choosing and grouping the first departures,
-loops, slower stages, and recovery from crashes and disk faults.
+The rest is only tested. That includes:
+- The wiring: that the sequencer's events all reach the divider, and that `FAILURES` reads the right
+  model and boots, and words its lines rightly.
+- That a whole stream gives the same boots when its datagrams are repeated or up to 2 seconds late.
+  The open questions in NOTES.md have the cases where it may not.
+- Which sessions count as ended, and whether a boot is found to have succeeded, hung or reset.
+- That a model learns all it can, and nothing from another firmware.
+- The list of codes, loops, slower stages, the quotas, and recovery from crashes and disk faults.
