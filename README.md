@@ -83,11 +83,11 @@ These are proved of the functions that parse, sequence, divide and judge:
   the next start.
 - A declared restart keeps the same boot open through the next start code, if nothing is lost, the
   firmware is the same, the adapter's clock runs forward and the board isn't quiet for the hang limit.
-- A hung boot of any length only stops being hung by going on. A gap, an adapter's restart or a start
-  code after the hang limit of quiet doesn't undo it.
-- Every hung or reset boot gets a departure. It's true of the boot and the model, and no earlier step
-  shows one. So `hung after` and `reset after` mean that no step does. A code is only called skipped
-  if it's required, the boot doesn't have it, and the boot has no gap.
+- A hung boot of any length only stops being hung by going on. A gap or an adapter's restart doesn't
+  undo it, and once a heartbeat has shown the hang, nor does a start code.
+- Every hung or reset boot that has a checkpoint gets a departure. It's true of the boot and the model,
+  and no earlier step shows one. So `hung after` and `reset after` mean that no step does. A code is
+  only called skipped if it's required, the boot doesn't have it, and the boot has no gap.
 - No boot that the model has learned from did what a failure is blamed for, and a boot hasn't departed
   for as long as it does just as one of them did.
 - A boot is counted in the group of that departure and no other, even if the finding was remembered
