@@ -13,6 +13,7 @@ ADDRESS = ("127.0.0.1", int(os.environ["PORT"]))
 BOARDS = 200
 BOOTS = int(os.environ.get("BOOTS", 40))
 HOLDING_BOARDS = 20
+TEACHING_BOARDS = 70
 GOOD = [0x01, *range(0x100, 0x100 + 148), 0xA0]
 
 
@@ -134,6 +135,20 @@ def check_held_bursts(collector):
         time.sleep(0.2)
 
 
+def check_many_models(collector):
+    """Boards that succeed together, each on its own firmware, teach more than fits in one change."""
+    rack = [Adapter(collector, f"own{n}", f"build{n}") for n in range(TEACHING_BOARDS)]
+    for adapter in rack:
+        adapter.play([0x01, *range(0x1000, 0x1000 + 998)])
+    collector.catch_up(unsaved=0)
+
+    for adapter in rack:
+        collector.send(f"{adapter.header} {adapter.sequence} A0@{adapter.clock}")
+    counts = collector.catch_up(unsaved=0)
+    assert counts["dropped"] == 0, counts
+    assert sum(" learned=1 " in line for line in collector.ask("FIRMWARES")) == len(rack)
+
+
 def check_limits(collector):
     longest = [0x01, *range(0x1000, 0x1000 + 4094), 0xA0]
     adapter = Adapter(collector, "long", "v2")
@@ -151,7 +166,7 @@ def check_limits(collector):
     assert collector.catch_up(unsaved=0)["dropped"] == 0
     collector.expect(f"LOOPS {'v' * 64}", ["long#12 undeclared resets=404999 last at 01"])
 
-    earlier_boards = BOARDS + HOLDING_BOARDS + 1
+    earlier_boards = BOARDS + HOLDING_BOARDS + TEACHING_BOARDS + 1
     collector.send("x" * 9000)
     for n in range(10_000):
         collector.send(f"BCC1 {n:064} v3 1 0 01@1 01@2".ljust(1472))
@@ -171,4 +186,5 @@ with Collector() as running:
 with Collector() as restarted:
     check_night(restarted)
     check_held_bursts(restarted)
+    check_many_models(restarted)
     check_limits(restarted)
