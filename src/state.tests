@@ -184,3 +184,47 @@ test "the datagrams that a board is holding count toward a change's size, once" 
   expect state.turns_within(9, ["a", "b", "b", "c"]) == 4
   expect state.turns_within(2, ["b", "c"]) == 1
 }
+
+type Few = Int where 0 <= it < 8
+
+// A board sends a boot that teaches its firmware a new code, unless it's cut short.
+data Lesson { board: Few, firmware: Few, succeeds: Bool, follows_a_loss: Bool }
+type Lessons = List<Lesson> where it.size <= 40
+
+fn datagrams_of(lessons: [Lesson]) -> List<Datagram> {
+  var datagrams = List<Datagram>(), next = [0; 8]
+  for index, lesson in lessons {
+    if lesson.follows_a_loss { next[lesson.board] += 1 }
+    header = "BCC1 b{lesson.board} v{lesson.firmware} 1 {next[lesson.board]}"
+    last = if lesson.succeeds { "A0" } else { "10" }
+    text = "{header} A0@0 01@0 {(0x100 + index).hex(4)}@0 {last}@0"
+    datagrams.push(datagram.parse(text) else panic("bad datagram"))
+    next[lesson.board] += 4
+  }
+
+  datagrams.sorted_by(it => it.board[..])
+}
+
+fn models_rewritten(before: State, after: State) -> Int {
+  after.firmwares.all().keys().count(name => after.model(name) != (before.model(name) else Model()))
+}
+
+test "a change only rewrites a few models, unless it's a single turn" (lessons: Lessons) {
+  lab = helpers.lab()
+  var state = State {}, waiting = datagrams_of(lessons)
+  while not waiting.is_empty() {
+    count = state.turns_within(250, waiting.map(it => it.board))
+    before = copy state
+    for received in waiting[..count] { expect state.receive(received, lab, start) }
+    expect count == 1 or models_rewritten(before, state) <= 2
+    waiting.remove_range(0, count)
+  }
+
+  while not state.overdue_boards(start + 2s).is_empty() {
+    overdue = state.overdue_boards(start + 2s)
+    count = state.turns_within(250, overdue)
+    before = copy state
+    for name in overdue[..count] { state.release(name, lab, start + 2s) }
+    expect count == 1 or models_rewritten(before, state) <= 2
+  }
+}
