@@ -6,16 +6,15 @@ import tasks
 import server/rules
 import ./datagram { Datagram }
 import ./divider { Lab }
-import ./state { database }
+import ./state { database, Budget, Turn }
 
 const save_interval = 1s
 const max_waiting = 100_000
 const max_udp_size = 65_536
 
-// The store limits the size of a change. One datagram can end hundreds of boots, and one overdue
-// board can rewrite a large model.
-const datagrams_per_change = 250
-const releases_per_change = 10
+// The store limits the size of a change. One datagram can end hundreds of boots, and a model can
+// take 6 MB on disk and ten times that in memory.
+const budget = Budget { datagrams: 250, models: 4 }
 
 // Counts of datagrams since the collector started.
 pub data Counts { received: Int = 0, saved: Int = 0, malformed: Int = 0, dropped: Int = 0 }
@@ -81,10 +80,10 @@ fn save_waiting(lab: Lab) {
 
   // Each change then rewrites only a few boards' rows.
   waiting.sort_by(received => received.board[..])
-  boards = waiting.map(received => received.board)
+  turns = waiting.map(received => Turn { board: received.board, arrival: received })
   var done = 0
   while done < waiting.size {
-    count = database.state().turns_within(datagrams_per_change, boards[done..])
+    count = database.state().turns_within(budget, turns[done..], lab)
     batch = waiting[done..done + count]
     saved = tasks.uncanceled(30s, () => save(batch, lab)) catch e {
       Log.line("couldn't save {batch.size} datagrams: {e}")
@@ -110,13 +109,12 @@ fn save(batch: [Datagram], lab: Lab) -> Int {
 
 // A board that can't be saved is tried again next time, and doesn't hold up the later batches.
 fn release_overdue(lab: Lab, now: Moment) {
-  overdue = database.state().overdue_boards(now)
+  overdue = database.state().overdue_boards(now).map(board => Turn { board, arrival: none })
   var done = 0
   while done < overdue.size {
-    names = overdue[done..].first_items(releases_per_change)
-    count = database.state().turns_within(datagrams_per_change, names)
+    count = database.state().turns_within(budget, overdue[done..], lab)
     database.change(rules.no_caller(), (state, _) => {
-      for name in names[..count] { state.release(name, lab, now) }
+      for turn in overdue[done..done + count] { state.release(turn.board, lab, now) }
     }) catch e {
       Log.line("couldn't save gaps yet: {e}")
     }

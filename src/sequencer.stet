@@ -39,7 +39,7 @@ pub fn Sequencer.new(session: u32) -> Sequencer { Sequencer { session } }
 // When `release` next has to be called, if no datagram comes first.
 pub fn Sequencer.due(self) -> Moment? { @held.map(held => held.until).min() }
 
-pub fn Sequencer.held_count(self) -> Int { @held.size }
+pub fn Sequencer.held_datagrams(self) -> List<Datagram> { @held.map(held => held.datagram) }
 
 // Returns the events that are now in order.
 pub fn Sequencer.receive(edit self, received: Datagram, now: Moment) -> List<Event> {

@@ -179,10 +179,26 @@ test "the datagrams that a board is holding count toward a change's size, once" 
     expect state.receive(arrival(0, "v 1 {sequence} 01@1").datagram, helpers.lab(), start)
   }
 
-  expect state.turns_within(6, ["a", "b"]) == 1
-  expect state.turns_within(8, ["a", "b", "b", "c"]) == 3
-  expect state.turns_within(9, ["a", "b", "b", "c"]) == 4
-  expect state.turns_within(2, ["b", "c"]) == 1
+  expect heartbeats_within(state, 6, ["a", "b"]) == 1
+  expect heartbeats_within(state, 8, ["a", "b", "b", "c"]) == 3
+  expect heartbeats_within(state, 9, ["a", "b", "b", "c"]) == 4
+  expect heartbeats_within(state, 2, ["b", "c"]) == 1
+}
+
+fn heartbeats_within(state: State, datagrams: Int, boards: [Name]) -> Int {
+  arrivals = boards.map(board => Datagram { ..arrival(0, "v 1 0 idle@0").datagram, board })
+  arrivals_within(state, Budget { datagrams, models: 0 }, arrivals)
+}
+
+fn arrivals_within(state: State, budget: Budget, arrivals: [Datagram]) -> Int {
+  turns = arrivals.map(it => Turn { board: it.board, arrival: it })
+  state.turns_within(budget, turns, helpers.lab())
+}
+
+test "a firmware counts toward a change's size once, and only for a success" {
+  texts = ["v1 1 0 A0@1", "v2 1 1 01@1", "v1 1 2 A0@1", "v3 1 3 A0@1", "v4 1 4 01@1 A0@1"]
+  arrivals = texts.map(text => arrival(0, text).datagram)
+  expect arrivals_within(State {}, Budget { datagrams: 250, models: 2 }, arrivals) == 4
 }
 
 type Few = Int where 0 <= it < 8
@@ -211,9 +227,10 @@ fn models_rewritten(before: State, after: State) -> Int {
 
 test "a change only rewrites a few models, unless it's a single turn" (lessons: Lessons) {
   lab = helpers.lab()
+  budget = Budget { datagrams: 250, models: 2 }
   var state = State {}, waiting = datagrams_of(lessons)
   while not waiting.is_empty() {
-    count = state.turns_within(250, waiting.map(it => it.board))
+    count = arrivals_within(state, budget, waiting)
     before = copy state
     for received in waiting[..count] { expect state.receive(received, lab, start) }
     expect count == 1 or models_rewritten(before, state) <= 2
@@ -222,7 +239,7 @@ test "a change only rewrites a few models, unless it's a single turn" (lessons: 
 
   while not state.overdue_boards(start + 2s).is_empty() {
     overdue = state.overdue_boards(start + 2s)
-    count = state.turns_within(250, overdue)
+    count = state.turns_within(budget, overdue.map(board => Turn { board, arrival: none }), lab)
     before = copy state
     for name in overdue[..count] { state.release(name, lab, start + 2s) }
     expect count == 1 or models_rewritten(before, state) <= 2
