@@ -162,6 +162,23 @@ test "failures are grouped by first departure, and regrouped as more is learned"
   })
 }
 
+test "the second half of a slow declared restart isn't learned from, or said to skip the first" {
+  with_server(() => {
+    emit([
+      "a v1 1 0 01@1 10@2 20@3 2F@4 01@5 30@6 A0@7",
+      "b v1 1 0 01@1 10@2 20@3 2F@4 01@61000 30@61001 01@61002",
+    ])
+    expect ask("FAILURES v1") == """
+      OK 2
+      boots=1 boards=1 after-gap=0 see=b#1 hung after 2F
+      boots=1 boards=1 after-gap=1 see=b#2 reset after 30 (PCIe scan)
+      """
+
+    emit(["c v1 1 0 01@1 10@2 20@3 2F@4 01@61000 30@61001 A0@61002"])
+    expect ask("MODEL v1").contains("required once 10")
+  })
+}
+
 test "a report names each kind of wrong step" {
   with_server(() => {
     emit(["a v1 1 0 01@1 10@2 20@3 A0@4", "b v1 1 0 01@1 20@2 10@3 01@4 10@5 10@6 01@7 77@8 01@9"])
