@@ -79,6 +79,17 @@ pub fn Divider.apply(edit self, event: Event, lab: Lab, now: Moment) -> List<Boo
     }
   }
 
+  // The second half of a declared restart is never taken for a whole boot. So a declaration, or a
+  // loss that may hide one, is remembered until the next start or success, however late that is.
+  spec role = if event is :checkpoint(_, sent) { lab.catalog.role(sent.code) } else { Role.ignore }
+  claim if is_recorded and role is :restart { @may_have_declared() }
+  claim if (old self).may_have_declared() {
+    (@may_have_declared() or role is :start | :success)
+      and if @boot_count > old @boot_count {
+        (@open else result.last()) is some(boot) and boot.steps.has(:gap)
+      }
+  }
+
   // A checkpoint that comes is put in a boot, and a boot only loses one by getting a gap.
   claim if is_recorded and event is :checkpoint(firmware, checkpoint) {
     (@open else result.last()) is some(boot)
@@ -175,6 +186,8 @@ spec fn Divider.is_just_after_loss(self) -> Bool {
     and not @is_stalled
     and if @open is some(boot) { boot.steps.last() == :gap }
 }
+
+spec fn Divider.may_have_declared(self) -> Bool { @next_start is :declared | :uncertain }
 
 fn Divider.looks_hung(self) -> Bool {
   @open is some(boot) and (@is_stalled or boot.steps.size > max_steps)
