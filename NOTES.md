@@ -4,7 +4,8 @@
 - **Does a declared restart ever lapse?** SPEC.md says that it stays part of the same boot. But if
   the board declares one and then hangs, the next start is the rack's power cycle, and joining the
   two would hide the hang. So a start that follows the hang limit of quiet always begins a new boot.
-  So does one with another firmware, since no one model could judge that boot.
+  So does one with another firmware, since no one model could judge that boot. The new boot begins
+  with a gap, so nothing is learned from it and it's never said to skip a code.
 - **What does "precedes" mean for codes that repeat?** Here it compares their first appearances in a
   boot, in the boots that have both. So the order after a declared restart is only checked for codes
   that are new to the boot.
@@ -27,8 +28,9 @@
 6. A hang that has been reported is never lost, whatever the network or the collector does next.
 
 ## Other rules
-- A boot is complete if it has no gap. One that starts right after a gap or an adapter's restart, or
-  that cuts short a boot with a gap, begins with a gap, since it may be half of a declared restart.
+- A boot is complete if it has no gap. One that may be the second half of a declared restart begins
+  with a gap. That's when a declaration, a gap or an adapter's restart has come since the last start
+  or success.
 - A boot that's cut short is `unknown`, and not a failure, if a success or a declaration may have been
   lost. So is one that's interrupted by a new session, a new firmware or a clock that goes back.
 - Hangs go by the adapter's clock, and a silent adapter isn't one. A hung boot that goes on was only

@@ -224,9 +224,6 @@ fn Divider.add_checkpoint(
   edit ended: List<Boot>,
 ) {
   if role is :ignore or (@next_start is :after_success and role is not :start) { return }
-
-  // A start after a hang is a power cycle, whatever was declared or lost before it.
-  if role is :start and @is_stalled { @next_start = :undeclared }
   if @ending_before(firmware, role) is some(outcome) { @close(outcome, edit ended) }
 
   if edit @open is some(boot) {
@@ -254,14 +251,18 @@ fn Divider.add_checkpoint(
 // How the open boot ends, if the next checkpoint doesn't belong to it.
 fn Divider.ending_before(self, firmware: Name, role: Role) -> Outcome? {
   is_same_firmware = @open is some(boot) and boot.firmware == firmware
-  if is_same_firmware and (role is not :start or @next_start is :declared) { return none }
+
+  // A start after a hang may be a power cycle, whatever was declared, and mustn't hide the hang.
+  is_declared = @next_start is :declared and not @is_stalled
+  if is_same_firmware and (role is not :start or is_declared) { return none }
   if @looks_hung() { return :hung }
   if is_same_firmware and @next_start is :undeclared { :reset } else { :unknown }
 }
 
 // A boot begins with a gap if its start code wasn't seen, or might only be a declared restart.
 fn Divider.begin(edit self, firmware: Name, role: Role, now: Moment) {
-  steps: List<Step> = if role is not :start or @next_start is :uncertain { [:gap] } else { [] }
+  is_whole = role is :start and @next_start is :undeclared | :after_success
+  steps: List<Step> = if is_whole { [] } else { [:gap] }
   @next_start = if role is :start { :undeclared } else { :uncertain }
   @boot_count += 1
   @open = Boot { number: @boot_count, firmware, began: now, steps }

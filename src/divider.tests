@@ -53,7 +53,7 @@ test "a board that's quiet for the limit has hung, unless it goes on" {
   expect divide("01 10 +60000 idle") == "01 10: hung"
   expect divide("01 10 +60000 01") == "01 10: hung, 01: booting"
   expect divide("01 10 +60000 idle A0") == "01 10 A0: succeeded"
-  expect divide("01 2F +60000 01 A0") == "01 2F: hung, 01 A0: succeeded"
+  expect divide("01 2F +60000 01 A0") == "01 2F: hung, gap 01 A0: succeeded"
 }
 
 test "a gap never makes a hang or a reset" {
@@ -69,8 +69,10 @@ test "a boot whose beginning may have been lost starts with a gap" {
   expect divide("01 A0 {each("gap", "new")} 01") == "01 A0: succeeded, gap 01: booting"
 }
 
-test "the boot after a hang is whole, even if the hung one had a gap" {
-  expect divide("01 gap 30 +60000 01 A0") == "01 gap 30: hung, 01 A0: succeeded"
+test "the boot after a hang is whole, unless the hung one may have declared a restart" {
+  expect divide("01 2F 01 30 +60000 01 A0") == "01 2F restart 01 30: hung, 01 A0: succeeded"
+  expect divide("01 gap 30 +60000 01 A0") == "01 gap 30: hung, gap 01 A0: succeeded"
+  expect divide("gap 01 30 +60000 01 A0") == "gap 01 30: hung, 01 A0: succeeded"
 }
 
 test "a hang is kept when the power cycle after it is lost" {
@@ -80,7 +82,7 @@ test "a hang is kept when the power cycle after it is lost" {
 
 test "a boot doesn't span two sessions, clocks or firmwares" {
   expect divide("01 new A0") == "01 gap: unknown, gap A0: succeeded"
-  expect divide("01 2F flash 01 A0") == "01 2F: unknown, 01 A0: succeeded"
+  expect divide("01 2F flash 01 A0") == "01 2F: unknown, gap 01 A0: succeeded"
   expect divide("01 flash A0") == "01: unknown, gap A0: succeeded"
 
   var divider = Divider()

@@ -109,7 +109,8 @@ def play_night(collector):
 
 def check_night(collector):
     good = BOARDS * BOOTS - 7
-    collector.expect("FIRMWARES", [f"v1 succeeded={good} learned={good} hung=3 reset=4 unknown=0"])
+    whole = good - 1  # The boot after b003's lost datagram may be half of a declared restart.
+    collector.expect("FIRMWARES", [f"v1 succeeded={good} learned={whole} hung=3 reset=4 unknown=0"])
     collector.expect("FAILURES v1", [
         "boots=4 boards=1 after-gap=0 see=b004#14 reset after 0108",
         "boots=2 boards=2 after-gap=0 see=b001#7,b002#7 skipped 013B",
