@@ -23,3 +23,9 @@ test "repeats add up, but a declared restart doesn't double a stage" {
   times = stage_times(boot("01@0 10@5 10@15 2F@35 restart 01@135 10@140 A0@165"))
   expect times.map((stage, ms) => "{terms.code_text(stage)}={ms}") == ["01=5", "10=30", "2F=100"]
 }
+
+test "a stage isn't slower for being the last before a declared restart" {
+  plain = boot("01@0 30@100 A0@200")
+  restarted = boot("01@0 2F@100 30@100 restart 01@200 30@300 A0@400")
+  expect compare(List.filled(5, plain), List.filled(5, restarted)).is_empty()
+}
