@@ -29,3 +29,32 @@ test "a stage isn't slower for being the last before a declared restart" {
   restarted = boot("01@0 2F@100 30@100 restart 01@200 30@300 A0@400")
   expect compare(List.filled(5, plain), List.filled(5, restarted)).is_empty()
 }
+
+// A pass through the firmware, from a start code to the next start or to success.
+data Visit { code: Few, ms: u8 }
+type Few = u16 where 2 <= it <= 5
+
+fn boot_of(passes: [List<Visit>]) -> Boot {
+  var script = "", at = 0
+  for index, pass in passes {
+    script.add(if index == 0 { "01@0" } else { " restart 01@{at}" })
+    for visit in pass {
+      script.add(" {visit.code}@{at}")
+      at += visit.ms
+    }
+  }
+
+  boot("{script} A0@{at}")
+}
+
+test "a stage takes as long as it did in its slowest pass, wherever the restarts fall" (
+  first: List<Visit>,
+  rest: List<List<Visit>>,
+) {
+  passes = [first] + rest
+  times = stage_times(boot_of(passes))
+  for code in u16(2)..=5 {
+    totals = passes.map(pass => pass.filter(visit => visit.code == code).sum(it => Int(it.ms)))
+    expect (times.get(code) else 0) == totals.max()
+  }
+}
