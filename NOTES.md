@@ -44,8 +44,9 @@
 - Failures are judged by the model as it is when they're asked for. One good boot is enough for a model.
 - A reset loop is 3 or more undeclared resets in a row, or an unsuccessful boot with at least 3 more
   declared restarts than any complete, successful boot has needed.
-- A stage lasts from its code to the next. It's slower on a board if its median is up by both 20% and
-  10 ms, between two samples of 5 to 20 of that board's complete, successful boots.
+- A stage lasts from its code to the next. Its repeats are added up between declared restarts, and the
+  longest total counts. It's slower on a board if its median is up by both 20% and 10 ms, between two
+  samples of 5 to 20 of that board's complete, successful boots.
 - A boot of over 4,096 steps counts as hung until it succeeds. It keeps those steps, a gap and its last.
 - A model learns no new orderings past 500,000 pairs (about 1,000 codes), but still unlearns them.
 - Datagrams are saved every second. Those that a crash or a full disk loses become gaps.

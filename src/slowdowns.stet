@@ -46,10 +46,10 @@ fn median_times(sample: [Boot]) -> Map<Code, Int> {
 // declared restart, which would otherwise double it. The longest such total counts.
 fn stage_times(boot: Boot) -> Map<Code, Int> {
   var longest = Map<Code, Int>(), since_restart = Map<Code, Int>()
-  var previous: (Code, Int)? = none
+  var previous: (Code, Int)? = none, has_restarted = false
   for step in boot.steps {
     :checkpoint(code, at) = step else {
-      since_restart.clear()
+      has_restarted = true
       continue
     }
 
@@ -59,6 +59,9 @@ fn stage_times(boot: Boot) -> Map<Code, Int> {
       longest[stage] = max(longest.get(stage) else 0, total)
     }
 
+    // The stage that has just ended began before the restart, so it was added up first.
+    if has_restarted { since_restart.clear() }
+    has_restarted = false
     previous = (code, at)
   }
 
