@@ -209,6 +209,13 @@ test "loops are reported while they're still going" {
   })
 }
 
+test "a declared loop's resets are all counted, even once the boot is too long to keep" {
+  with_server(() => {
+    for first in 0..3000 by 200 { emit(["a v1 1 {first}{" 01@1 2F@1".repeat(100)}"]) }
+    expect ask("LOOPS v1") == "OK 1\na#1 declared resets=1499 last at 2F"
+  })
+}
+
 // A datagram of five good boots, from number `first`, in each of which the PCIe scan takes `ms`.
 fn five_boots(board: Str, firmware: Str, first: Int, ms: Int) -> Text {
   var text = "{board} {firmware} 1 {3 * (first - 1)}"
