@@ -101,6 +101,13 @@ pub fn Divider.apply(edit self, event: Event, lab: Lab, now: Moment) -> List<Boo
     (result.first() else @open) is some(boot) and boot.continues(before)
   }
 
+  // However long a boot is, it counts each start code that it carries on through, and nothing else.
+  claim if old @open is some(before) {
+    (result.first() else @open) is some(boot)
+      and boot.restarts()
+        == before.restarts() + if role is :start and result.is_empty() { 1 } else { 0 }
+  }
+
   // A boot that's shown as hung stays so, unless it goes on itself. A power cycle doesn't count.
   claim if (old self).current()?.outcome == :hung {
     (result.first() else @current()) is some(boot)
