@@ -47,7 +47,8 @@
 - A stage lasts from its code to the next. Its repeats are added up between declared restarts, and the
   longest total counts. It's slower on a board if its median is up by both 20% and 10 ms, between two
   samples of 5 to 20 of that board's complete, successful boots.
-- A boot of over 4,096 steps counts as hung until it succeeds. It keeps those steps, a gap and its last.
+- A boot of over 4,096 steps counts as hung until it succeeds. It keeps those steps, a gap and its last,
+  and counts all its declared restarts.
 - A model learns no new orderings past 500,000 pairs (about 1,000 codes), but still unlearns them.
 - Datagrams are saved every second. Those that a crash or a full disk loses become gaps.
 - Datagrams are dropped past 10,000 boards, 100,000 firmwares, or 100,000 that are waiting to be saved.

@@ -15,6 +15,7 @@ pub data Boot {
   began: Moment,
   steps: List<Step>,
   outcome: Outcome = :booting,
+  dropped_restarts: Int = 0,  // Those among the steps that it was too long to keep.
 }
 
 pub fn Step.code(self) -> Code? {
@@ -31,7 +32,7 @@ pub fn Boot.codes(self) -> List<Code> {
 
 pub fn Boot.is_complete_success(self) -> Bool { @outcome is :succeeded and not @steps.has(:gap) }
 
-pub fn Boot.restarts(self) -> Int { @steps.count(step => step is :restart) }
+pub fn Boot.restarts(self) -> Int { @steps.count(step => step is :restart) + @dropped_restarts }
 
 pub fn Boot.has_failed(self) -> Bool { @outcome is :hung | :reset }
 

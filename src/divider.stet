@@ -208,7 +208,7 @@ fn Divider.pass_time(edit self, at: Millis, hang_after: Duration) {
 
 fn Divider.add_gap(edit self, edit ended: List<Boot>) {
   was_hung = @looks_hung()
-  if edit @open is some(boot) and boot.steps.last() != :gap { record(edit boot.steps, :gap) }
+  if edit @open is some(boot) and boot.steps.last() != :gap { record(edit boot, :gap) }
 
   // The gap may hide a power cycle, and the next boot's success mustn't cover up this hang.
   if was_hung { @close(:hung, edit ended) }
@@ -234,13 +234,13 @@ fn Divider.add_checkpoint(
   if @ending_before(firmware, role) is some(outcome) { @close(outcome, edit ended) }
 
   if edit @open is some(boot) {
-    if role is :start { record(edit boot.steps, :restart) }
+    if role is :start { record(edit boot, :restart) }
   } else {
     @begin(firmware, role, now)
   }
 
   edit open = @open else panic("a boot was just begun")
-  record(edit open.steps, :checkpoint(checkpoint.code, checkpoint.at))
+  record(edit open, :checkpoint(checkpoint.code, checkpoint.at))
   @last_at = checkpoint.at
   @is_stalled = false
 
@@ -281,11 +281,12 @@ fn Divider.close(edit self, outcome: Outcome, edit ended: List<Boot>) {
 }
 
 // Past the limit, only the latest step is kept, with a gap in place of the others.
-fn record(edit steps: List<Step>, step: Step) {
-  if steps.size >= max_steps and step is not :gap {
-    steps.truncate(max_steps)
-    steps.push(:gap)
+fn record(edit boot: Boot, step: Step) {
+  if boot.steps.size >= max_steps and step is not :gap {
+    boot.dropped_restarts += boot.steps[max_steps..].count(dropped => dropped is :restart)
+    boot.steps.truncate(max_steps)
+    boot.steps.push(:gap)
   }
 
-  steps.push(step)
+  boot.steps.push(step)
 }

@@ -76,6 +76,7 @@ fn shape_of(boot: Boot) -> Boot {
     ..boot,
     number: 0,
     began: Moment.epoch(),
+    dropped_restarts: 0,
     steps: boot.steps.map(step => without_time(step)),
   }
 }
