@@ -178,6 +178,17 @@ def check_limits(collector):
     collector.expect("SLOWER v2", [])
 
 
+def check_held_models(collector):
+    """One board's held datagrams are delivered together, however many models they would change."""
+    for n in range(64):  # The datagram before these is lost.
+        collector.send(f"BCC1 own0 build{n} 1 {2000 + 3 * n} A0@1 01@1 A0@1")
+
+    deadline = time.monotonic() + 60
+    while len(collector.ask("BOOTS own0")) == 1:
+        assert time.monotonic() < deadline, "the gap was never saved"
+        time.sleep(0.2)
+
+
 random.seed(1)
 with open("codes", "w") as file:
     file.write("01 start\nA0 success\n")
@@ -189,3 +200,4 @@ with Collector() as restarted:
     check_held_bursts(restarted)
     check_many_models(restarted)
     check_limits(restarted)
+    check_held_models(restarted)
