@@ -225,15 +225,17 @@ fn models_rewritten(before: State, after: State) -> Int {
   after.firmwares.all().keys().count(name => after.model(name) != (before.model(name) else Model()))
 }
 
-test "a change only rewrites a few models, unless it's a single turn" (lessons: Lessons) {
+test "a change only rewrites a few models, even if it's a single turn" (lessons: Lessons) {
+  boards = each(1, 8)
   lab = helpers.lab()
   budget = Budget { datagrams: 250, models: 2 }
-  var state = State {}, waiting = datagrams_of(lessons)
+  var state = State {}
+  var waiting = datagrams_of(lessons.map(it => Lesson { ..it, board: it.board % boards }))
   while not waiting.is_empty() {
     count = arrivals_within(state, budget, waiting)
     before = copy state
     for received in waiting[..count] { expect state.receive(received, lab, start) }
-    expect count == 1 or models_rewritten(before, state) <= 2
+    expect models_rewritten(before, state) <= if count == 1 { 4 } else { 2 }
     waiting.remove_range(0, count)
   }
 
@@ -242,6 +244,6 @@ test "a change only rewrites a few models, unless it's a single turn" (lessons: 
     count = state.turns_within(budget, overdue.map(board => Turn { board, arrival: none }), lab)
     before = copy state
     for name in overdue[..count] { state.release(name, lab, start + 2s) }
-    expect count == 1 or models_rewritten(before, state) <= 2
+    expect models_rewritten(before, state) <= if count == 1 { 4 } else { 2 }
   }
 }
