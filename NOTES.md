@@ -52,4 +52,5 @@
 - A model learns no new orderings past 500,000 pairs (about 1,000 codes), but still unlearns them.
 - Datagrams are saved every second. Those that a crash or a full disk loses become gaps.
 - Datagrams are dropped past 10,000 boards, 100,000 firmwares, or 100,000 that are waiting to be saved.
+  So is one that names a fifth firmware while its board has four others waiting their turn.
 - New roles in `--codes`, or a new `--hang-after`, take a restart and only apply to later checkpoints.

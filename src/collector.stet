@@ -6,15 +6,14 @@ import tasks
 import server/rules
 import ./datagram { Datagram }
 import ./divider { Lab }
-import ./state { database, Budget, Turn }
+import ./state { database, models_per_change, Budget, Turn }
 
 const save_interval = 1s
 const max_waiting = 100_000
 const max_udp_size = 65_536
 
-// The store limits the size of a change. One datagram can end hundreds of boots, and a model can
-// take 6 MB on disk and ten times that in memory.
-const budget = Budget { datagrams: 250, models: 4 }
+// The store limits the size of a change, and one datagram can end hundreds of boots.
+const budget = Budget { datagrams: 250, models: models_per_change }
 
 // Counts of datagrams since the collector started.
 pub data Counts { received: Int = 0, saved: Int = 0, malformed: Int = 0, dropped: Int = 0 }

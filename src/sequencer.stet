@@ -41,6 +41,10 @@ pub fn Sequencer.due(self) -> Moment? { @held.map(held => held.until).min() }
 
 pub fn Sequencer.held_datagrams(self) -> List<Datagram> { @held.map(held => held.datagram) }
 
+pub fn Sequencer.held_firmwares(self) -> Set<Name> {
+  Set.of(@held.map(held => held.datagram.firmware))
+}
+
 // Returns the events that are now in order.
 pub fn Sequencer.receive(edit self, received: Datagram, now: Moment) -> List<Event> {
   // Each checkpoint comes once and in order, and every jump in their numbers is a gap.

@@ -11,6 +11,9 @@ import ./terms { Name }
 const max_boards = 10_000
 const max_firmwares = 100_000
 
+// The store limits the size of a change, and a model can take 6 MB on disk and more in memory.
+pub const models_per_change = 4
+
 pub data Board { firmware: Name, last_heard: Moment, sequencer: Sequencer, divider: Divider }
 
 data BoardIndexes { due: store.Index<Moment> }
@@ -115,17 +118,22 @@ spec fn is_kept(before: Boot?, after: Boot?) -> Bool {
 // Returns false if there's no room for another board or firmware.
 pub fn State.receive(edit self, received: Datagram, lab: Lab, now: Moment) -> Bool {
   if @boards.size() >= max_boards and not @boards.has(received.board) { return false }
-  if not @firmwares.has(received.firmware) {
-    if @firmwares.size() >= max_firmwares { return false }
-    @firmwares.insert(received.firmware, Tally {})
-    @models.insert(received.firmware, Model())
-  }
-
   var board = @boards.get(received.board) else Board {
     firmware: received.firmware,
     last_heard: now,
     sequencer: Sequencer(received.session),
     divider: Divider(),
+  }
+
+  // All that a board is holding may have to be delivered in one change.
+  var in_waiting = board.sequencer.held_firmwares()
+  in_waiting.add(received.firmware)
+  if in_waiting.size > models_per_change { return false }
+
+  if not @firmwares.has(received.firmware) {
+    if @firmwares.size() >= max_firmwares { return false }
+    @firmwares.insert(received.firmware, Tally {})
+    @models.insert(received.firmware, Model())
   }
 
   board.firmware = received.firmware

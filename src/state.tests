@@ -234,7 +234,12 @@ test "a change only rewrites a few models, even if it's a single turn" (lessons:
   while not waiting.is_empty() {
     count = arrivals_within(state, budget, waiting)
     before = copy state
-    for received in waiting[..count] { expect state.receive(received, lab, start) }
+    for received in waiting[..count] {
+      held = state.boards.get(received.board)?.sequencer.held_datagrams() else []
+      others = Set.of(held.map(it => it.firmware).filter(name => name != received.firmware))
+      expect state.receive(received, lab, start) == (others.size < 4)
+    }
+
     expect models_rewritten(before, state) <= if count == 1 { 4 } else { 2 }
     waiting.remove_range(0, count)
   }
