@@ -8,15 +8,29 @@
   with a gap, so nothing is learned from it and it's never said to skip a code.
 - **What does "precedes" mean for codes that repeat?** Here it compares their first appearances in a
   boot, in the boots that have both. So the order after a declared restart is only checked for codes
-  that are new to the boot.
+  that are new to the boot, and a code that the second pass skips isn't noticed.
 - **What do the real adapters send?** SPEC.md gives no format, so README.md defines one.
 - **Could an adapter count its sessions upward, and begin one whenever its clock goes back?** Rule 5
   needs an order to restore, and today's datagrams don't give one in three cases:
   - Two sessions that are both new are taken in the order that they're first heard. If that's wrong,
     the live one's next minute becomes a gap.
   - A copy that comes over a minute after its session ended looks like a new session, and does the same.
+    Its boots are also counted again.
   - If a checkpoint whose clock has gone back overtakes a heartbeat, a hang that only that heartbeat
     showed is missed.
+- **Might an adapter restart without changing its session, or send a wrong sequence number?** Its
+  datagrams are then stale until their numbers catch up, so its hangs are missed. Only the `stale`
+  count in BOARDS shows it. Taking them as a new session would instead replay late copies.
+- **Should a board that goes quiet right after a gap be a failure?** The gap may have held its success,
+  so it stays `booting` and then becomes `unknown`. A hang is missed if its last datagram is lost.
+- **Does the running OS cause codes that aren't listed as `ignore`?** After a gap, one looks like a
+  boot that then hangs. It's counted under `after-gap`.
+- **Is a reset loop that ends in success still a loop?** Here a declared one isn't. Its restarts become
+  the firmware's usual number, so one boot with 20 hides every later loop of up to 22.
+- **Can a good boot have over 1,000 different codes, or over 4,096 steps?** Past the first limit, a
+  skipped code may be reported as a plain hang, with no warning. Past the second, nothing is learned.
+- **Might an adapter be first plugged in during a declared restart?** If a board's very first checkpoint
+  is a start code, that boot is taken as whole. The alternative is never to learn from a first boot.
 
 ## Rules that must always hold
 1. An ordering is learned only if every complete, successful boot of that firmware obeys it. The
@@ -39,7 +53,9 @@
 - A missing datagram is awaited for 2 seconds, or until more than 64 later ones have come. After that
   it's stale. A new session waits in the same way for the end of the old one, whose datagrams are
   then stale for a minute.
-- After a gap, a boot is only checked for unfamiliar codes, repeats and how it ended.
+- After a gap, a boot is only checked for unfamiliar codes, repeats and how it ended. A code that was
+  missing before it may be in the gap, so `skipped X` becomes `reached Y before X`, even after a hang.
+- BOARDS shows the firmware in the last datagram that was heard, even a stale one.
 - A code repeats if it comes twice with no declared restart or gap in between.
 - Failures are judged by the model as it is when they're asked for. One good boot is enough for a model.
 - A reset loop is 3 or more undeclared resets in a row, or an unsuccessful boot with at least 3 more

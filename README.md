@@ -83,6 +83,9 @@ These are proved of the functions that parse, sequence, divide and judge:
   the next start.
 - A declared restart keeps the same boot open through the next start code, if nothing is lost, the
   firmware is the same, the adapter's clock runs forward and the board isn't quiet for the hang limit.
+- If a boot has declared a restart, or may have in a gap, and ends before its next start or success
+  code, the next boot has a gap. So that half of a boot is never learned from, or said to skip a code.
+- However long a boot is, each start code that it carries on through counts as one restart.
 - A hung boot of any length only stops being hung by going on. A gap or an adapter's restart doesn't
   undo it, and once a heartbeat has shown the hang, nor does a start code.
 - Every hung or reset boot that has a checkpoint gets a departure. It's true of the boot and the model,
@@ -101,5 +104,6 @@ The rest is only tested. That includes:
 - That a whole stream gives the same boots when its datagrams are repeated or up to 2 seconds late.
   The open questions in NOTES.md have the cases where it may not.
 - Which sessions count as ended, and whether a boot is found to have succeeded, hung or reset.
-- That a model learns all it can, and nothing from another firmware.
-- The list of codes, loops, slower stages, the quotas, and recovery from crashes and disk faults.
+- That a model learns all it can, and nothing from another firmware. NOTES.md has its size limits.
+- The list of codes, loops, slower stages, the quotas, the size of a save, and recovery from crashes
+  and disk faults.
