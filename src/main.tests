@@ -191,6 +191,85 @@ test "a report names each kind of wrong step" {
   })
 }
 
+// Plays boots on board b and firmware v1. Among the codes, "lost" is a lost datagram that held one
+// checkpoint, and "hang" is a heartbeat 70 seconds later.
+fn play(boots: [Str]) {
+  var sequence = 0, clock = 0
+  for word in boots.join(" ").words() {
+    clock += if word == "hang" { 70_000 } else { 1 }
+    code = if word == "hang" { "idle" } else { word }
+    if word != "lost" {
+      _ = write_bytes("adapter", "BCC1 b v1 1 {sequence} {code}@{clock}", 1ms)
+    }
+
+    if word != "hang" { sequence += 1 }
+  }
+
+  wait(4s)
+}
+
+const first_pass = "01 10 15 20 2F"
+const good_boot = "01 10 15 20 2F 01 10 15 20 30 A0"
+
+test "a skip after a declared restart isn't a plain hang" {
+  with_server(() => {
+    play([good_boot, "{first_pass} 01 10 20 hang"])
+    expect ask("FAILURES v1")
+      == "OK 1\nboots=1 boards=1 after-gap=0 see=b#2 skipped 15 after a restart"
+  })
+}
+
+test "a later pass can be out of order, and a plain hang is the same in any pass" {
+  with_server(() => {
+    play([
+      good_boot,
+      "{first_pass} 01 15 10 20 hang",
+      "{first_pass} 01 10 15 20 hang",
+      "01 10 15 20 hang",
+    ])
+    expect ask("FAILURES v1") == """
+      OK 2
+      boots=2 boards=1 after-gap=0 see=b#4 hung after 20
+      boots=1 boards=1 after-gap=0 see=b#2 reached 15 before 10 after a restart
+      """
+  })
+}
+
+test "a code that one good later pass lacks is still required of the first pass" {
+  with_server(() => {
+    good_boots: List<Text> = [good_boot, "{first_pass} 01 10 20 30 A0", good_boot]
+    play([good_boots.join(" "), "{first_pass} 01 10 20 hang", "01 10 20 hang"])
+    expect ask("FAILURES v1") == """
+      OK 2
+      boots=1 boards=1 after-gap=0 see=b#4 hung after 20
+      boots=1 boards=1 after-gap=0 see=b#5 skipped 15
+      """
+  })
+}
+
+test "a departure of the whole boot stands over one of its pass at the same checkpoint" {
+  with_server(() => {
+    play(["01 10 20 2F 01 10 20 30 40 A0", "01 10 20 2F 01 10 20 40 hang"])
+    expect ask("FAILURES v1") == "OK 1\nboots=1 boards=1 after-gap=0 see=b#2 skipped 30 (PCIe scan)"
+  })
+}
+
+test "a checkpoint that's lost from a later pass isn't called skipped" {
+  with_server(() => {
+    play([
+      good_boot,
+      "{first_pass} 01 10 lost 20 hang",
+      good_boot,
+      "{first_pass} 01 10 20 lost 30 hang",
+    ])
+    expect ask("FAILURES v1") == """
+      OK 2
+      boots=1 boards=1 after-gap=1 see=b#2 hung after 20
+      boots=1 boards=1 after-gap=0 see=b#4 reached 20 before 15 after a restart
+      """
+  })
+}
+
 test "a report counts every failure, over several pages" {
   with_server(() => {
     emit(["a v1 1 0{" 01@1".repeat(251)}"])
