@@ -1,0 +1,105 @@
+// These tests compare the reports with slow, plain versions that are written from the rules.
+import ./helpers { boot, trained }
+
+type Few = u16 where 2 <= it <= 4
+type Stages = List<Few> where it.size <= 5
+
+// The stages of each of a boot's passes. A first pass that's none has every stage, in order.
+data Outline { first: Stages?, later: List<Stages> } where later.size <= 3
+
+fn Outline.passes(self, last_code: Code) -> List<List<Code>> {
+  all: List<Stages> = [@first else [2, 3, 4]] + @later
+  List.filled_by(all.size, at => {
+    var codes: List<Code> = [0x01]
+    for stage in all[at] { codes.push(stage) }
+    codes + [if at == all.size - 1 { last_code } else { 0x2f }]
+  })
+}
+
+// The checkpoint that's number `lost` in the boot becomes a gap.
+fn script_of(passes: [List<Code>], lost: Int? = none) -> Text {
+  var words = List<Text>(), number = 0
+  for pass in passes {
+    if number > 0 { words.push("restart") }
+    for code in pass {
+      words.push(if number == lost { "gap" } else { terms.code_text(code) })
+      number += 1
+    }
+  }
+
+  words.join(" ")
+}
+
+fn precedes(good: [List<Code>], a: Code, b: Code) -> Bool {
+  with_both = good.filter(run => a != b and run.has(a) and run.has(b))
+  with_both.size > 0 and with_both.all(run => run.first_where(code => code == a or code == b) == a)
+}
+
+// Judges step number `at` of a run of codes, which is a whole boot or a pass, by the good ones.
+fn plain_misplacement(good: [List<Code>], run: [Code], at: Int, has_gap: Bool) -> Text? {
+  code = run[at]
+  if run[..at].has(code) { return none }
+  for needed in try good.first() {
+    is_missed = good.all(other => other.has(needed)) and not run[..at].has(needed)
+    if not is_missed or not precedes(good, needed, code) { continue }
+    if not has_gap and not run.has(needed) { return "skipped {terms.code_text(needed)}" }
+    return "reached {terms.code_text(code)} before {terms.code_text(needed)}"
+  }
+
+  early = try run[..at].first_where(early => precedes(good, code, early))
+  "reached {terms.code_text(early)} before {terms.code_text(code)}"
+}
+
+fn plain_departure(good: [List<List<Code>>], failed: [List<Code>], lost: Int?) -> Text {
+  good_boots = good.map(passes => passes.flat_map(pass => pass))
+  good_later_passes = good.flat_map(passes => passes[1..])
+  whole = failed.flat_map(pass => pass)
+  var number = -1, is_after_gap = false
+  for pass_number, pass in failed {
+    var unbroken = List<Code>()
+    for at, code in pass {
+      number += 1
+      if number == lost {
+        is_after_gap = true
+        unbroken.clear()
+        continue
+      }
+
+      if not good_boots.any(run => run.has(code)) { return "unfamiliar {terms.code_text(code)}" }
+      may_repeat = good.any(passes => passes.any(run => run.count(other => other == code) > 1))
+      if unbroken.has(code) and not may_repeat { return "repeated {terms.code_text(code)}" }
+      unbroken.push(code)
+      if is_after_gap { continue }
+
+      has_gap = lost is not none
+      if plain_misplacement(good_boots, whole, number, has_gap) is some(text) { return text }
+      if pass_number > 0
+          and plain_misplacement(good_later_passes, pass, at, has_gap) is some(text) {
+        return "{text} after a restart"
+      }
+    }
+  }
+
+  "hung after {terms.code_text(whole[whole.size - 1])}"
+}
+
+test "a failure is blamed on its earliest wrong step, in any pass and whatever is lost" (
+  first: Outline,
+  second: Outline?,
+  failed: Outline,
+) {
+  good: List<List<List<Code>>> = [first, second else first].map(outline => outline.passes(0xa0))
+  var found = Failures(trained(good.map(passes => script_of(passes))))
+  var expected = Map<Text, Int>()
+
+  passes = failed.passes(0x04)
+  losses: List<Int?> = List.filled_by(passes.sum(pass => pass.size), at => Size.of(at - 1))
+  for lost in losses {
+    found.add("b", boot(script_of(passes, lost), :hung))
+    expected.increment(plain_departure(good, passes, lost))
+  }
+
+  codes = helpers.lab().catalog
+  expect expected
+    == Map.of(found.largest_first(), group => (departure_text(group.departure, codes), group.boots))
+}
