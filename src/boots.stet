@@ -36,6 +36,19 @@ pub fn Boot.restarts(self) -> Int { @steps.count(step => step is :restart) + @dr
 
 pub fn Boot.has_failed(self) -> Bool { @outcome is :hung | :reset }
 
+// The later pass that follows step number `restart`.
+pub fn Boot.pass_after(self, restart: Int) -> [Step] {
+  require 0 <= restart < @steps.size
+
+  // It runs to the next restart, or to the boot's end.
+  spec end = restart + 1 + result.size
+  claim end <= @steps.size and result == @steps[restart + 1..end] and not result.has(:restart)
+  claim end == @steps.size or @steps[end] is :restart
+
+  rest = @steps[restart + 1..]
+  rest[..rest.find(:restart) else rest.size]
+}
+
 // Whether this is the same boot at a later time. It has all the steps that it had, or else a gap,
 // so a gap is never forgotten.
 pub spec fn Boot.continues(self, earlier: Boot) -> Bool {

@@ -2,7 +2,7 @@
 import ./boots { Boot, Outcome, Step }
 import ./catalog
 import ./divider { Lab }
-import ./models { Model }
+import ./models { Model, Models }
 import ./terms
 
 pub const codes = "01 start\n2F restart\nA0 success\nE5 ignore\n30 stage PCIe scan"
@@ -38,4 +38,10 @@ pub fn trained(scripts: [Text]) -> Model {
   var model = Model()
   for script in scripts { model.learn(boot(script)) }
   model
+}
+
+pub fn both_trained(scripts: [Text]) -> Models {
+  var later = Model()
+  for script in scripts { later.learn_later_passes(boot(script)) }
+  Models { whole: trained(scripts), later }
 }

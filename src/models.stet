@@ -1,4 +1,5 @@
-// What's normal for one firmware, as its complete, successful boots show it.
+// What's normal for one firmware, as its complete, successful boots show it. A firmware has one
+// model of whole boots, and another that takes each later pass for a boot.
 import server/store
 import ./boots { codes_of, is_in_run, reaches, repeats, repeats_at, Boot, Step }
 import ./orderings { reaches_before, Orderings }
@@ -13,6 +14,8 @@ pub type Model {
 }
 
 pub Model is store.Row
+
+pub data Models { whole: Model, later: Model }
 
 pub fn Model.new() -> Model { Model {} }
 
@@ -37,6 +40,14 @@ pub spec fn Model.allows_for(self, steps: [Step]) -> Bool {
     }
 }
 
+pub spec fn Model.allows_for_later_passes(self, boot: Boot) -> Bool {
+  every at in 0..boot.steps.size {
+    if boot.steps[at] is :restart and codes_of(boot.pass_after(at)).size > 0 {
+      @allows_for(boot.pass_after(at))
+    }
+  }
+}
+
 pub proof fn a_learned_boot_obeys_the_model(model: Model, steps: [Step], a: Code, b: Code) {
   require model.allows_for(steps)
   claim if model.order.holds(a, b) { not reaches_before(codes_of(steps), b, a) }
@@ -59,14 +70,41 @@ pub fn Model.learn(edit self, boot: Boot) {
 
   if not boot.is_complete_success() { return }
 
-  codes = boot.codes()
+  @learn_steps(boot.steps)
+  @most_restarts = max(@most_restarts, boot.restarts())
+}
+
+pub fn Model.learn_later_passes(edit self, boot: Boot) {
+  claim if boot.outcome is :succeeded and not boot.steps.has(:gap) {
+    @allows_for_later_passes(boot)
+  } else {
+    identical(self, old self)
+  }
+
+  claim every earlier: List<Step> {
+    if (old self).allows_for(earlier) { @allows_for(earlier) }
+  }
+
+  if not boot.is_complete_success() { return }
+
+  for at, step in boot.steps {
+    if step is :restart { @learn_steps(boot.pass_after(at)) }
+  }
+}
+
+fn Model.learn_steps(edit self, steps: [Step]) {
+  claim codes_of(steps).size == 0 or @allows_for(steps)
+  claim every earlier: List<Step> {
+    if (old self).allows_for(earlier) { @allows_for(earlier) }
+  }
+
+  codes = steps.filter_map(step => step.code())
   present = Set.of(codes)
   if @known.is_empty() { @required = present.keys() }
   @required.retain(code => present.has(code))
   @known.add_all(present)
-  @repeating.add_all(repeated_codes(boot.steps))
+  @repeating.add_all(repeated_codes(steps))
   @order.observe(codes)
-  @most_restarts = max(@most_restarts, boot.restarts())
 }
 
 fn repeated_codes(steps: [Step]) -> Set<Code> {

@@ -1,4 +1,4 @@
-import ./helpers { boot, trained }
+import ./helpers { boot, both_trained, trained }
 
 test "one boot that differs is enough to unlearn an ordering or a requirement" {
   var model = trained(["01 10 20 30 A0"])
@@ -27,6 +27,25 @@ test "nothing is learned from a failure, or from a boot with a gap" {
   var model = trained(["01 10 20 A0"])
   model.learn(each(boot("01 gap 20 10 A0"), boot("01 20 10", :hung), boot("01 20", :reset)))
   expect model == trained(["01 10 20 A0"])
+}
+
+test "later passes are learned together, and apart from the first" {
+  scripts: List<Text> = [
+    "01 10 20 2F restart 01 20 10 2F restart 01 20 30 A0",
+    "01 15 2F restart 01 20 A0",
+    "01 A0",
+  ]
+  later = both_trained(scripts).later
+  expect later.required == [0x01, 0x20] and not later.known.has(0x15)
+  expect later.order.holds(0x20, 0x10) and not later.order.holds(0x10, 0x30)
+}
+
+test "no later pass is learned from a failure, a boot with a gap or one with no restart" {
+  var later = Model()
+  later.learn_later_passes(
+    each(boot("01 2F restart 01", :hung), boot("01 gap 2F restart 01 A0"), boot("01 A0"))
+  )
+  expect later == Model()
 }
 
 test "a full model still unlearns, and never learns an ordering that an earlier boot broke" {

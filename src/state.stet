@@ -4,7 +4,7 @@ import server/store
 import ./boots { codes_of, Boot }
 import ./datagram { Datagram }
 import ./divider { keeps_hang, Divider, Lab }
-import ./models { Model }
+import ./models { Model, Models }
 import ./sequencer { Event, Sequencer }
 import ./terms { Name }
 
@@ -63,6 +63,8 @@ pub type State {
   pub readonly boots: store.Table<BootId, Boot, store.OnDisk, BootIndexes> = store.Table(),
   pub readonly firmwares: store.Table<Name, Tally> = store.Table(),
   models: store.Table<Name, Model, store.OnDisk> = store.Table(),
+  // A firmware only has one of these once a good boot has had a later pass.
+  later_models: store.Table<Name, Model, store.OnDisk> = store.Table(),
 }
 
 pub State is store.Tables
@@ -252,9 +254,23 @@ fn State.add_boot(edit self, board: Name, boot: Boot) {
 
   // A model is large, and most boots teach it nothing new.
   if model != before { @models.put(boot.firmware, model) }
+  if boot.steps.has(:restart) { @learn_later_passes(boot) }
+}
+
+fn State.learn_later_passes(edit self, boot: Boot) {
+  before = @later_model(boot.firmware)
+  var model = copy before
+  model.learn_later_passes(boot)
+  if model != before { @later_models.put(boot.firmware, model) }
 }
 
 pub fn State.model(self, firmware: Name) -> Model? { @models.get(firmware) }
+
+fn State.later_model(self, firmware: Name) -> Model { @later_models.get(firmware) else Model() }
+
+pub fn State.both_models(self, firmware: Name) -> Models? {
+  Models { whole: try @model(firmware), later: @later_model(firmware) }
+}
 
 // These include the boots that are hung now.
 pub fn State.tallies(self) -> Map<Name, Tally> {

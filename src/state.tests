@@ -75,6 +75,7 @@ table Content | codes: Str {
   success     | "A0"
   ignored     | "E5"
   whole_boot  | "01 10 A0"
+  two_passes  | "01 2F 01 20 A0"
 }
 
 // What happens before it's sent.
@@ -155,12 +156,13 @@ test "a boot with no gap is just as it would have been if nothing had been lost"
 test "a saved model has learned from its own firmware's boots, and no others" (story: Story) {
   state = collect(transmit(story))
   for firmware in state.firmwares.all().keys() {
-    var expected = Model()
-    for boot in boots_of(state) {
-      if boot.firmware == firmware { expected.learn(boot) }
+    var expected = Models { whole: Model(), later: Model() }
+    for boot in boots_of(state).filter(boot => boot.firmware == firmware) {
+      expected.whole.learn(boot)
+      expected.later.learn_later_passes(boot)
     }
 
-    expect state.model(firmware) == expected
+    expect state.both_models(firmware) == expected
   }
 }
 
