@@ -1,12 +1,13 @@
 // Finds where a failed boot first departed from its firmware's model.
 import ./boots { begin_alike, codes_of, is_in_run, reaches, repeats, repeats_at, Boot, Step }
-import ./models { Model }
+import ./models { Model, Models }
 import ./orderings { reaches_before }
 import ./terms { Code }
 
 pub type Departure =
   | skipped(Code)
   | out_of_order(early: Code, overtaken: Code)
+  | after_restart(Departure)  // One of those two, within a later pass.
   | repeated(Code)
   | unfamiliar(Code)
   | hung_after(Code)
@@ -16,75 +17,117 @@ pub type Departure =
 pub data Finding { departure: Departure, is_after_gap: Bool }
 
 // Whether the finding is true of the boot, and nothing was wrong before it.
-pub spec fn is_first_departure(model: Model, boot: Boot, finding: Finding) -> Bool {
+pub spec fn is_first_departure(models: Models, boot: Boot, finding: Finding) -> Bool {
   steps = boot.steps
   match finding.departure {
     :hung_after(code) =>
-      boot.outcome is :hung and only_ends_badly(model, steps, code, finding.is_after_gap)
+      boot.outcome is :hung and only_ends_badly(models, boot, code, finding.is_after_gap)
     :reset_after(code) =>
-      boot.outcome is :reset and only_ends_badly(model, steps, code, finding.is_after_gap)
+      boot.outcome is :reset and only_ends_badly(models, boot, code, finding.is_after_gap)
     :skipped(_) | :out_of_order(_, _) | :repeated(_) | :unfamiliar(_) => any at in 0..steps.size {
-      departs_at(model, steps, at, finding.departure)
-        and is_normal_until(model, steps, at)
+      departs_at(models.whole, steps, at, finding.departure)
+        and is_normal_until(models, boot, at)
         and finding.is_after_gap == steps[..at].has(:gap)
+    }
+    :after_restart(within) => not finding.is_after_gap and any at in 0..steps.size {
+      departs_after_restart(models.later, boot, at, within)
+        and is_normal_until(models, boot, at)
+        and every other: Departure { not departs_at(models.whole, steps, at, other) }
     }
   }
 }
 
-spec fn only_ends_badly(model: Model, steps: [Step], last: Code, is_after_gap: Bool) -> Bool {
-  is_normal_until(model, steps, steps.size)
+spec fn only_ends_badly(models: Models, boot: Boot, last: Code, is_after_gap: Bool) -> Bool {
+  steps = boot.steps
+  is_normal_until(models, boot, steps.size)
     and codes_of(steps).last() == last
     and is_after_gap == steps[..steps.size - 1].has(:gap)
 }
 
-spec fn is_normal_until(model: Model, steps: [Step], end: Int) -> Bool {
+spec fn is_normal_until(models: Models, boot: Boot, end: Int) -> Bool {
   every at in 0..end {
-    every departure: Departure { not departs_at(model, steps, at, departure) }
+    every departure: Departure {
+      not departs_at(models.whole, boot.steps, at, departure)
+        and not departs_after_restart(models.later, boot, at, departure)
+    }
   }
 }
 
 // Whether step number `at` shows this departure. Nothing departs from an empty model.
 spec fn departs_at(model: Model, steps: [Step], at: Int, departure: Departure) -> Bool {
   some(:checkpoint(code, _)) = steps.get(at) else return false
-  earlier = steps[..at]
-  is_first_appearance = not reaches(earlier, code) and not earlier.has(:gap)
   model.known.size > 0 and match departure {
     :unfamiliar(odd) => odd == code and not model.known.has(code)
     :repeated(again) => repeats_at(steps, at, again) and not model.repeating.has(again)
-    :skipped(needed) => is_first_appearance
-      and model.order.holds(needed, code)
+    :skipped(_) | :out_of_order(_, _) => is_misplaced(model, steps, steps.has(:gap), at, departure)
+    :after_restart(_) | :hung_after(_) | :reset_after(_) => false
+  }
+}
+
+// Whether step number `at` is in a later pass, with no gap before it, and shows this departure
+// there.
+spec fn departs_after_restart(later: Model, boot: Boot, at: Int, departure: Departure) -> Bool {
+  0 <= at < boot.steps.size and not boot.steps[..at].has(:gap) and any restart in 0..at {
+    boot.steps[restart] is :restart
+      and is_misplaced(
+        later,
+        boot.pass_after(restart),
+        boot.steps.has(:gap),
+        at - restart - 1,
+        departure,
+      )
+  }
+}
+
+// The steps are a whole boot or a later pass, and `has_gap` is always of the whole boot.
+spec fn is_misplaced(
+  model: Model,
+  steps: [Step],
+  has_gap: Bool,
+  at: Int,
+  departure: Departure,
+) -> Bool {
+  some(:checkpoint(code, _)) = steps.get(at) else return false
+  earlier = steps[..at]
+  not reaches(earlier, code) and not earlier.has(:gap) and match departure {
+    :skipped(needed) => model.order.holds(needed, code)
       and model.required.has(needed)
-      and surely_lacks(steps, needed)
-    :out_of_order(early, overtaken) => is_first_appearance
-      and model.order.holds(overtaken, early)
+      and surely_lacks(steps, has_gap, needed)
+    :out_of_order(early, overtaken) => model.order.holds(overtaken, early)
       and not reaches(earlier, overtaken)
       and if code == early {
-        model.required.has(overtaken) and not surely_lacks(steps, overtaken)
+        model.required.has(overtaken) and not surely_lacks(steps, has_gap, overtaken)
       } else {
         code == overtaken and reaches(earlier, early)
       }
-    :hung_after(_) | :reset_after(_) => false
+    else => false
   }
 }
 
-spec fn surely_lacks(steps: [Step], code: Code) -> Bool {
-  not reaches(steps, code) and not steps.has(:gap)
+spec fn surely_lacks(steps: [Step], has_gap: Bool, code: Code) -> Bool {
+  not reaches(steps, code) and not has_gap
 }
 
 // Returns none for a boot that hasn't failed.
-pub fn first_departure(model: Model, boot: Boot) -> Finding? {
+pub fn first_departure(models: Models, boot: Boot) -> Finding? {
   claim if result?.departure is some(:skipped(code)) {
-    not boot.steps.has(:gap) and not boot.codes().has(code) and model.required.has(code)
+    not boot.steps.has(:gap) and not boot.codes().has(code) and models.whole.required.has(code)
   }
 
-  claim if result is some(finding) { is_first_departure(model, boot, finding) }
+  claim if result?.departure is some(:after_restart(:skipped(code))) {
+    not boot.steps.has(:gap) and models.later.required.has(code) and any at in 0..boot.steps.size {
+      boot.steps[at] is :restart and not reaches(boot.pass_after(at), code)
+    }
+  }
+
+  claim if result is some(finding) { is_first_departure(models, boot, finding) }
 
   // Every failure is in some group.
   claim (result is not none) == (boot.outcome is :hung | :reset and not boot.codes().is_empty())
 
   if not boot.has_failed() { return none }
   last = try boot.codes().last()
-  if first_wrong_step(model, boot) is some(finding) { return finding }
+  if first_wrong_step(models, boot) is some(finding) { return finding }
 
   Finding {
     departure: if boot.outcome is :hung { :hung_after(last) } else { :reset_after(last) },
@@ -93,24 +136,27 @@ pub fn first_departure(model: Model, boot: Boot) -> Finding? {
   }
 }
 
-fn first_wrong_step(model: Model, boot: Boot) -> Finding? {
+fn first_wrong_step(models: Models, boot: Boot) -> Finding? {
   claim match result {
-    none => is_normal_until(model, boot.steps, boot.steps.size)
-    some(finding) => is_first_departure(model, boot, finding)
+    none => is_normal_until(models, boot, boot.steps.size)
+    some(finding) => is_first_departure(models, boot, finding)
   }
 
+  model = models.whole
   if model.known.is_empty() { return none }
 
+  has_gap = boot.steps.has(:gap)
   var reached = Set<Code>(), since_restart = Set<Code>(), is_after_gap = false
+  var later_pass: [Step]? = none
   for at, step in boot.steps {
     invariant every code: Code { reached.has(code) == reaches(boot.steps[..at], code) }
     invariant every code: Code { since_restart.has(code) == is_in_run(boot.steps, at, code) }
     invariant is_after_gap == boot.steps[..at].has(:gap)
-    invariant is_normal_until(model, boot.steps, at)
+    invariant is_normal_until(models, boot, at)
 
     :checkpoint(code, _) = step else {
       since_restart.clear()  // A gap may hide a restart.
-      if step is :gap { is_after_gap = true }
+      if step is :gap { is_after_gap = true } else { later_pass = boot.pass_after(at) }
       continue
     }
 
@@ -121,10 +167,17 @@ fn first_wrong_step(model: Model, boot: Boot) -> Finding? {
     } else if is_after_gap or reached.has(code) {
       none  // Any code may have first appeared in a gap, so the order after one is unknown.
     } else {
-      misplacement(model, boot, reached, code)
+      misplacement(model, boot.steps, has_gap, reached, code)
     }
 
     if departure is some(found) { return Finding { departure: found, is_after_gap } }
+    if later_pass is some(pass)
+        and not is_after_gap
+        and not since_restart.has(code)
+        and misplacement(models.later, pass, has_gap, since_restart, code) is some(within) {
+      return Finding { departure: :after_restart(within), is_after_gap }
+    }
+
     reached.add(code)
     since_restart.add(code)
   }
@@ -133,7 +186,13 @@ fn first_wrong_step(model: Model, boot: Boot) -> Finding? {
 }
 
 // What's wrong with reaching `code` when just the codes in `reached` have come before it.
-fn misplacement(model: Model, boot: Boot, reached: Set<Code>, code: Code) -> Departure? {
+fn misplacement(
+  model: Model,
+  steps: [Step],
+  has_gap: Bool,
+  reached: Set<Code>,
+  code: Code,
+) -> Departure? {
   claim match result {
     none => (every needed in model.required {
       reached.has(needed) or not model.order.holds(needed, code)
@@ -143,12 +202,12 @@ fn misplacement(model: Model, boot: Boot, reached: Set<Code>, code: Code) -> Dep
       }
     some(:skipped(needed)) => model.required.has(needed)
       and model.order.holds(needed, code)
-      and surely_lacks(boot.steps, needed)
+      and surely_lacks(steps, has_gap, needed)
     some(:out_of_order(early, overtaken)) => model.order.holds(overtaken, early)
       and if code == early {
         model.required.has(overtaken)
           and not reached.has(overtaken)
-          and not surely_lacks(boot.steps, overtaken)
+          and not surely_lacks(steps, has_gap, overtaken)
       } else {
         code == overtaken and reached.has(early)
       }
@@ -157,7 +216,7 @@ fn misplacement(model: Model, boot: Boot, reached: Set<Code>, code: Code) -> Dep
 
   for needed in model.required {
     if reached.has(needed) or not model.order.holds(needed, code) { continue }
-    may_come_later = boot.codes().has(needed) or boot.steps.has(:gap)
+    may_come_later = has_gap or steps.any(step => step.code() == needed)
     return if may_come_later { :out_of_order(code, needed) } else { :skipped(needed) }
   }
 
@@ -170,14 +229,31 @@ fn misplacement(model: Model, boot: Boot, reached: Set<Code>, code: Code) -> Dep
 }
 
 // Whatever a failed boot is blamed for, no boot that the model has learned from did it.
-pub proof fn no_good_boot_did_it(model: Model, good: [Step], failed: Boot, finding: Finding) {
-  require model.allows_for(good), is_first_departure(model, failed, finding)
+pub proof fn no_good_boot_did_it(models: Models, good: [Step], failed: Boot, finding: Finding) {
+  require models.whole.allows_for(good), is_first_departure(models, failed, finding)
   claim match finding.departure {
     :skipped(code) => reaches(good, code)
     :out_of_order(early, overtaken) => not reaches_before(codes_of(good), early, overtaken)
     :repeated(code) => not repeats(good, code)
     :unfamiliar(code) => not reaches(good, code)
     :hung_after(_) | :reset_after(_) => failed.outcome is not :succeeded
+    :after_restart(_) => true  // The next proof covers this.
+  }
+}
+
+pub proof fn no_good_later_pass_did_it(
+  models: Models,
+  pass: [Step],
+  failed: Boot,
+  finding: Finding,
+) {
+  require models.later.allows_for(pass), is_first_departure(models, failed, finding)
+  claim if finding.departure is :after_restart(within) {
+    match within {
+      :skipped(code) => reaches(pass, code)
+      :out_of_order(early, overtaken) => not reaches_before(codes_of(pass), early, overtaken)
+      else => false
+    }
   }
 }
 
@@ -201,7 +277,7 @@ pub proof fn following_a_good_boot_is_normal(
       :repeated(again) => {
         prove if repeats_at(steps, at, again) { repeats_at(good, at, again) }
       }
-      :unfamiliar(_) | :hung_after(_) | :reset_after(_) => {}
+      :after_restart(_) | :unfamiliar(_) | :hung_after(_) | :reset_after(_) => {}
     }
   }
 }
@@ -216,18 +292,19 @@ proof fn comes_first(steps: [Step], end: Int, early: Code, late: Code) {
 }
 
 // So a finding can be remembered, and used for another boot that went the same way.
-pub proof fn times_are_ignored(model: Model, boot: Boot, other: Boot) {
+pub proof fn times_are_ignored(models: Models, boot: Boot, other: Boot) {
   require boot.outcome == other.outcome, boot.steps.size == other.steps.size
   require begin_alike(boot.steps, other.steps, boot.steps.size)
   claim codes_of(boot.steps) == codes_of(other.steps)
   claim every finding: Finding {
-    if is_first_departure(model, boot, finding) { is_first_departure(model, other, finding) }
+    if is_first_departure(models, boot, finding) { is_first_departure(models, other, finding) }
   }
 
   size = boot.steps.size
   prove every at in 0..size {
     boot.steps[..at].has(:gap) == other.steps[..at].has(:gap) and every departure: Departure {
-      departs_at(model, boot.steps, at, departure) == departs_at(model, other.steps, at, departure)
+      departs_at(models.whole, boot.steps, at, departure)
+        == departs_at(models.whole, other.steps, at, departure)
     }
   } by {
     boots.alike_boots_reach_the_same(boot.steps, other.steps, at)

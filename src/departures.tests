@@ -1,10 +1,10 @@
 import ./boots { Step }
-import ./helpers { boot, trained }
+import ./helpers { boot, both_trained }
 
 // 15 is optional, and 20 may repeat.
 fn judge(script: Str, outcome: boots.Outcome = :hung) -> Finding? {
-  model = trained(["01 10 15 20 20 30 A0", "01 10 20 2F restart 01 10 20 30 A0"])
-  first_departure(model, boot(script, outcome))
+  models = both_trained(["01 10 15 20 20 30 A0", "01 10 20 2F restart 01 10 20 30 A0"])
+  first_departure(models, boot(script, outcome))
 }
 
 fn exactly(departure: Departure) -> Finding { Finding { departure, is_after_gap: false } }
@@ -35,8 +35,17 @@ test "a repeat counts only if no restart can be hidden in between" {
   expect judge("01 gap 10 10") == after_gap(:repeated(0x10))
 }
 
+test "each later pass is judged by itself, but a gap anywhere rules out a skip" {
+  skip = "01 10 20 2F restart 01 20 2F restart 01 10"
+  expect judge(skip) == exactly(:after_restart(:skipped(0x10)))
+  expect judge("{skip} gap") == exactly(:after_restart(:out_of_order(0x20, 0x10)))
+  expect judge("01 10 20 2F restart 01 10 20 2F restart 01 20", :reset)
+    == exactly(:after_restart(:skipped(0x10)))
+  expect judge("01 10 gap 2F restart 01 20") == after_gap(:hung_after(0x20))
+}
+
 expect judge("01 77", each(:booting, :succeeded, :unknown)) is none
-expect first_departure(Model(), boot("01 10 10", :hung)) == exactly(:hung_after(0x10))
+expect first_departure(both_trained([]), boot("01 10 10", :hung)) == exactly(:hung_after(0x10))
 
 type Few = u16 where 2 <= it <= 6
 
@@ -50,13 +59,13 @@ test "a boot that did as a good one did only departs at its end, whatever is los
     "01 {words.join(" ")} A0"
   })
 
-  model = trained(scripts)
+  models = both_trained(scripts)
   for script in scripts {
     var lossy = boot(script, :hung)
     for at, is_lost in losses.first_items(lossy.steps.size - 1) {
       if is_lost { lossy.steps[at] = :gap }
     }
 
-    expect first_departure(model, lossy)?.departure == :hung_after(0xa0)
+    expect first_departure(models, lossy)?.departure == :hung_after(0xa0)
   }
 }

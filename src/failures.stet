@@ -1,7 +1,7 @@
 // Groups a firmware's failed boots by their first departure.
 import ./boots { Boot, Step }
 import ./departures { first_departure, is_first_departure, Departure, Finding }
-import ./models { Model }
+import ./models { Models }
 import ./terms { Name }
 
 const max_remembered = 1000
@@ -14,24 +14,24 @@ pub data Group {
 }
 
 pub type Failures {
-  model: Model,
+  models: Models,
   groups: Map<Departure, Group> = Map(),
   // A bad firmware fails the same way all night, so each way is judged just once.
   findings: Map<Boot, Finding> = Map(),
 }
-  claim every shape, finding in @findings { first_departure(@model, shape) == finding }
+  claim every shape, finding in @findings { first_departure(@models, shape) == finding }
   claim every departure, group in @groups { group.departure == departure }
 
-pub fn Failures.new(take model: Model) -> Failures { Failures { model } }
+pub fn Failures.new(take models: Models) -> Failures { Failures { models } }
 
 // Add each board's boots in order. One that hasn't failed is left out.
 pub fn Failures.add(edit self, board: Name, boot: Boot) {
   // A failure is counted in the group of its first departure, and no other group changes.
-  spec found = first_departure(old @model, shape_of(boot))
+  spec found = first_departure(old @models, shape_of(boot))
   claim (found is not none) == (boot.outcome is :hung | :reset and not boot.codes().is_empty())
   claim if found is some(finding) {
     before = (old @groups).get(finding.departure) else Group { departure: finding.departure }
-    is_first_departure(@model, boot, finding)
+    is_first_departure(@models, boot, finding)
       and @groups.get(finding.departure) is some(group)
       and group.boots == before.boots + 1
       and group.after_gap == before.after_gap + (if finding.is_after_gap { 1 } else { 0 })
@@ -56,16 +56,16 @@ pub fn Failures.largest_first(self) -> List<Group> {
 }
 
 fn Failures.judge(edit self, boot: Boot) -> Finding? {
-  claim result == first_departure(@model, shape_of(boot))
+  claim result == first_departure(@models, shape_of(boot))
   claim (result is not none) == (boot.outcome is :hung | :reset and not boot.codes().is_empty())
-  claim if result is some(finding) { is_first_departure(@model, boot, finding) }
+  claim if result is some(finding) { is_first_departure(@models, boot, finding) }
 
   shape = shape_of(boot)
-  proof departures.times_are_ignored(@model, shape, boot)
+  proof departures.times_are_ignored(@models, shape, boot)
   if @findings.get(shape) is some(known) { return known }
   if @findings.size >= max_remembered { @findings.clear() }
 
-  finding = try first_departure(@model, shape)
+  finding = try first_departure(@models, shape)
   @findings[shape] = finding
   finding
 }

@@ -102,7 +102,8 @@ pub fn orderings_of(firmware: Name, code: Code) -> List<Text> {
 // Failures are judged now and not as they happen, so that they gain from all that's been learned.
 pub fn failure_groups(firmware: Name, codes: Catalog) -> List<Text> {
   snapshot = database.state()
-  var found = Failures(read_model(snapshot, firmware))
+  models = store.read_state(snapshot, state => state.both_models(firmware)) else fail NotFound {}
+  var found = Failures(models)
   visit_unsuccessful(snapshot, firmware, (board, boot) => found.add(board, boot))
 
   found.largest_first().map(group => {
@@ -118,6 +119,7 @@ fn departure_text(departure: Departure, codes: Catalog) -> Text {
     :skipped(code) => "skipped {codes.label(code)}"
     :out_of_order(early, overtaken) =>
       "reached {codes.label(early)} before {codes.label(overtaken)}"
+    :after_restart(within) => "{departure_text(within, codes)} after a restart"
     :repeated(code) => "repeated {codes.label(code)}"
     :unfamiliar(code) => "unfamiliar {codes.label(code)}"
     :hung_after(code) => "hung after {codes.label(code)}"

@@ -1,5 +1,5 @@
 // These tests compare the reports with slow, plain versions that are written from the rules.
-import ./helpers { boot, trained }
+import ./helpers { boot, both_trained }
 
 type Few = u16 where 2 <= it <= 4
 type Stages = List<Few> where it.size <= 5
@@ -89,7 +89,7 @@ test "a failure is blamed on its earliest wrong step, in any pass and whatever i
   failed: Outline,
 ) {
   good: List<List<List<Code>>> = [first, second else first].map(outline => outline.passes(0xa0))
-  var found = Failures(trained(good.map(passes => script_of(passes))))
+  var found = Failures(both_trained(good.map(passes => script_of(passes))))
   var expected = Map<Text, Int>()
 
   passes = failed.passes(0x04)
