@@ -4,6 +4,7 @@
 import net
 import tasks
 import server/rules
+import server/store
 import ./datagram { Datagram }
 import ./divider { Lab }
 import ./state { database, models_per_change, Budget, Turn }
@@ -41,6 +42,14 @@ fn Waiting.count_batch(edit self, saved: Int, dropped: Int) {
 }
 
 fn Waiting.counts(self) -> Counts { @totals }
+
+// Learns from the later passes that an earlier version saved. This has to finish before `run`
+// begins, since a new boot would make its firmware look up to date.
+pub fn catch_up() {
+  for firmware in store.read_state(database.state(), state => state.firmwares_behind()) {
+    database.change(rules.no_caller(), (state, _) => state.catch_up(firmware))
+  }
+}
 
 // Collects until it's canceled, and then saves what it has received.
 pub fn run(socket: net.Socket, lab: Lab) {

@@ -35,6 +35,9 @@ fn read_lab(options: Options) -> Lab {
 }
 
 fn serve(options: Options, lab: Lab) {
+  claim before collector.run(_, _) { collector.catch_up returned _ }
+
+  collector.catch_up()
   socket = net.listen_udp(options.adapters.host, options.adapters.port)
   has_listened = listener.serve(
     options.listen.host,

@@ -6,10 +6,11 @@ import ./datagram { Datagram }
 import ./divider { keeps_hang, Divider, Lab }
 import ./models { Model, Models }
 import ./sequencer { Event, Sequencer }
-import ./terms { Name }
+import ./terms { Code, Name }
 
 const max_boards = 10_000
 const max_firmwares = 100_000
+const max_remembered = 1000
 
 // The store limits the size of a change, and a model can take 6 MB on disk and more in memory.
 pub const models_per_change = 4
@@ -28,11 +29,19 @@ BoardIndexes is store.Indexes<Name, Board> {
 pub type BootId = (Name, Int)
 
 // These find boots by their firmware, and the learned ones by their board too.
-data BootIndexes { unsuccessful: store.Index<Name>, learned: store.Index<(Name, Name)> }
+data BootIndexes {
+  unsuccessful: store.Index<Name>,
+  learned: store.Index<(Name, Name)>,
+  with_later_passes: store.Index<(Name, Moment)>,  // Learned ones, by when they began.
+}
 
 BootIndexes is store.Indexes<BootId, Boot> {
   fn add_keys(edit self, id: BootId, boot: Boot) {
-    if boot.is_complete_success() { @learned.add((boot.firmware, id.0)) }
+    if boot.is_complete_success() {
+      @learned.add((boot.firmware, id.0))
+      if boot.steps.has(:restart) { @with_later_passes.add((boot.firmware, boot.began)) }
+    }
+
     if boot.outcome is not :succeeded { @unsuccessful.add(boot.firmware) }
   }
 }
@@ -262,6 +271,30 @@ fn State.learn_later_passes(edit self, boot: Boot) {
   var model = copy before
   model.learn_later_passes(boot)
   if model != before { @later_models.put(boot.firmware, model) }
+}
+
+// The firmwares whose later passes were saved by a version that didn't learn from them.
+pub fn State.firmwares_behind(self) -> List<Name> {
+  taught = Set.of(@later_models.all().keys())
+  @firmwares.all().keys().filter(name => {
+    not taught.has(name)
+      and @boots.all_by(it => it.with_later_passes).under(name).limit(1).count() > 0
+  })
+}
+
+// Learns from all the later passes of a firmware that's behind, oldest first.
+pub fn State.catch_up(edit self, firmware: Name) {
+  var model = Model(), seen = Set<List<Code?>>()
+  for row in @boots.all_by(it => it.with_later_passes).under(firmware) {
+    boot = row.value()
+    restart = boot.steps.find(:restart) else panic("the index only has boots that restarted")
+
+    // Most boots go the same way, and learning is much slower than reading.
+    if seen.size >= max_remembered { seen.clear() }
+    if seen.add(boot.steps[restart..].map(step => step.code())) { model.learn_later_passes(boot) }
+  }
+
+  @later_models.insert(firmware, model)
 }
 
 pub fn State.model(self, firmware: Name) -> Model? { @models.get(firmware) }
