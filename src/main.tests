@@ -295,6 +295,24 @@ test "a declared loop's resets are all counted, even once the boot is too long t
   })
 }
 
+fn restarting(restarts: Size, last_pass: Str) -> Text { "01 10 2F ".repeat(restarts) + last_pass }
+
+test "one lucky boot doesn't hide later loops, and is a loop itself" {
+  with_server(() => {
+    play(["01 10 A0", "01 10 A0", restarting(20, "01 10 A0"), restarting(5, "01 10 hang")])
+    expect ask("LOOPS v1")
+      == "OK 2\nb#3 declared resets=20 last at A0\nb#4 declared resets=5 last at 10"
+    expect ask("FAILURES v1") == "OK 1\nboots=1 boards=1 after-gap=0 see=b#4 hung after 10"
+  })
+}
+
+test "the usual number of restarts is the lower of the middle two" {
+  with_server(() => {
+    play([[1, 2, 4, 5].map(restarts => restarting(restarts, "01 10 A0")).join(" ")])
+    expect ask("LOOPS v1") == "OK 1\nb#4 declared resets=5 last at A0"
+  })
+}
+
 // A datagram of five good boots, from number `first`, in each of which the PCIe scan takes `ms`.
 fn five_boots(board: Str, firmware: Str, first: Int, ms: Int) -> Text {
   var text = "{board} {firmware} 1 {3 * (first - 1)}"

@@ -71,6 +71,7 @@ def check():
     expect("FAILURES case1", [f"{one} see=b1#2 skipped 15 after a restart"])
     expect("FAILURES case3", [f"{one} see=b3#4 hung after 20", f"{one} see=b3#5 skipped 15"])
     expect("FAILURES case6", [f"{one} see=b6#4 hung after 10"])
+    expect("LOOPS case6", ["b6#3 declared resets=20 last at A0", "b6#4 declared resets=5 last at 10"])
 
 
 subprocess.run(["tar", "-xzf", SAVED], check=True)
