@@ -313,6 +313,31 @@ test "the usual number of restarts is the lower of the middle two" {
   })
 }
 
+table Ending    | last_pass: Str  | last_code: Str {
+  success       | "01 10 A0"      | "A0"
+  lossy_success | "01 lost 10 A0" | "A0"
+  hang          | "01 10 hang"    | "10"
+}
+
+type Restarts = Int where 0 <= it <= 7
+type Night = List<(Restarts, Ending)> where 1 <= it.size <= 6
+
+test "the declared loops are the boots with three more restarts than the median" (night: Night) {
+  good = night.filter(it => it.1 is :success).map(it => it.0).sorted()
+  usual = if good.is_empty() { 0 } else { good[(good.size - 1) / 2] }
+  var expected = List<Text>()
+  for index, (restarts, ending) in night {
+    if restarts >= usual + 3 {
+      expected.push("b#{index + 1} declared resets={restarts} last at {ending.last_code}")
+    }
+  }
+
+  with_server(() => {
+    play([night.map(((restarts, ending)) => restarting(restarts, ending.last_pass)).join(" ")])
+    expect ask("LOOPS v1").lines()[1..].sorted().join(", ") == expected.join(", ")
+  })
+}
+
 // A datagram of five good boots, from number `first`, in each of which the PCIe scan takes `ms`.
 fn five_boots(board: Str, firmware: Str, first: Int, ms: Int) -> Text {
   var text = "{board} {firmware} 1 {3 * (first - 1)}"
