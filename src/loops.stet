@@ -15,14 +15,17 @@ pub type Loops {
   run: Loop? = none,  // The latest run of resets, which may be too short to count.
 }
 
-// `usual_restarts` is the most declared restarts that a good boot has needed.
-pub fn Loops.new(usual_restarts: Int) -> Loops { Loops { usual_restarts } }
+// `good_boots[n]` is how many complete, successful boots made n declared restarts.
+pub fn Loops.new(good_boots: [Size]) -> Loops { Loops { usual_restarts: lower_median(good_boots) } }
 
-// Add the boots that didn't succeed, by board and then by number.
+// A boot with this many declared restarts is a loop, however it ended.
+pub fn Loops.min_restarts(self) -> Int { @usual_restarts + min_resets }
+
+// Add the boots that didn't succeed by board and then by number. Successes can come in any order.
 pub fn Loops.add(edit self, board: Name, boot: Boot) {
   last_code = boot.codes().last() else panic("a boot begins with a checkpoint")
   single = Loop { board, kind: :undeclared, first_boot: boot.number, resets: 1, last_code }
-  if boot.restarts() - @usual_restarts >= min_resets {
+  if boot.restarts() >= @min_restarts() {
     @found.push(Loop { ..single, kind: :declared, resets: boot.restarts() })
   }
 
@@ -43,4 +46,24 @@ pub fn Loops.longest_first(take self) -> List<Loop> {
 
 fn Loops.end_run(edit self) {
   if @run.take() is some(run) and run.resets >= min_resets { @found.push(run) }
+}
+
+// `counts[n]` is how many times n occurs.
+fn lower_median(counts: [Size]) -> Int {
+  // Fewer than half are below it, and at least half aren't above it.
+  claim if counts.sum() == 0 {
+    result == 0
+  } else {
+    0 <= result < counts.size
+      and 2 * counts[..result].sum() < counts.sum() <= 2 * counts[..result + 1].sum()
+  }
+
+  var total = 0, so_far = 0
+  for count in counts { total += count }
+  for number, count in counts {
+    so_far += count
+    if 2 * so_far >= total { return number }
+  }
+
+  0
 }

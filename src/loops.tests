@@ -2,7 +2,7 @@ import ./helpers { boot }
 
 // Returns each loop's board, first boot and length.
 fn runs_in(resets: [(Name, Int)]) -> List<(Name, Int, Int)> {
-  var loops = Loops(0)
+  var loops = Loops([])
   for (board, number) in resets { loops.add(board, boot("01 10", :reset, number)) }
   loops.longest_first().map(found => (found.board, found.first_boot, found.resets))
 }
@@ -14,13 +14,13 @@ test "a loop is three or more resets in a row on one board" {
 }
 
 test "hangs aren't resets" {
-  var loops = Loops(0)
+  var loops = Loops([])
   for number in 1..=3 { loops.add("a", boot("01 10", :hung, number)) }
   expect loops.longest_first().is_empty()
 }
 
-test "declared restarts are a loop once they're three more than a good boot has needed" {
-  var loops = Loops(2)
+test "declared restarts are a loop once they're three more than is usual" {
+  var loops = Loops([0, 1, 1, 0, 1, 1])
   loops.add("a", boot("01" + " 2F restart 01".repeat(4), :booting))
   loops.add("b", boot("01" + " 2F restart 01".repeat(5), :booting))
   expect loops.longest_first()

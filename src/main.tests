@@ -313,6 +313,18 @@ test "the usual number of restarts is the lower of the middle two" {
   })
 }
 
+test "a firmware's successful loops are all listed, over several pages, and no other's" {
+  with_server(() => {
+    one = " 01@1 2F@1".repeat(3) + " 01@1 A0@1"
+    for first in 0..960 by 160 { emit(["a v1 1 {first}{" 01@1 A0@1".repeat(80)}"]) }
+    for first in 0..960 by 160 { emit(["b v1 1 {first}{one.repeat(20)}"]) }
+    emit(["c v2 1 0{one}", "d v0 1 0{one}"])
+    expect ask("LOOPS v1").lines()[1..].join(", ")
+      == List.filled_by(120, at => "b#{at + 1} declared resets=3 last at A0").join(", ")
+    expect ask("LOOPS v2") == "OK 0" and ask("LOOPS v3") == "ERR not-found"
+  })
+}
+
 table Ending    | last_pass: Str  | last_code: Str {
   success       | "01 10 A0"      | "A0"
   lossy_success | "01 lost 10 A0" | "A0"

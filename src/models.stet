@@ -10,10 +10,9 @@ pub type Model {
   pub readonly required: List<Code> = [],     // these in every boot, in the first one's order,
   pub readonly repeating: Set<Code> = Set(),  // and these came twice with no restart between.
   pub readonly order: Orderings = Orderings(),
-  pub readonly most_restarts: Int = 0,
 }
 
-pub Model is store.Row
+pub Model is store.Row { removed = ["most_restarts"] }
 
 pub data Models { whole: Model, later: Model }
 
@@ -68,10 +67,7 @@ pub fn Model.learn(edit self, boot: Boot) {
     if (old self).allows_for(earlier) { @allows_for(earlier) }
   }
 
-  if not boot.is_complete_success() { return }
-
-  @learn_steps(boot.steps)
-  @most_restarts = max(@most_restarts, boot.restarts())
+  if boot.is_complete_success() { @learn_steps(boot.steps) }
 }
 
 pub fn Model.learn_later_passes(edit self, boot: Boot) {

@@ -19,7 +19,7 @@ test "codes that never met have no order" {
 
 test "a declared restart makes no repeats, and a loop does" {
   model = trained(["01 10 2F restart 01 10 20 21 20 21 A0"])
-  expect model.repeating.keys() == [0x20, 0x21] and model.most_restarts == 1
+  expect model.repeating.keys() == [0x20, 0x21]
   expect model.order.holds(0x01, 0x10) and model.order.holds(0x20, 0x21)
 }
 

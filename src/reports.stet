@@ -129,7 +129,17 @@ fn departure_text(departure: Departure, codes: Catalog) -> Text {
 
 pub fn reset_loops(firmware: Name, codes: Catalog) -> List<Text> {
   snapshot = database.state()
-  var found = Loops(read_model(snapshot, firmware).most_restarts)
+  if not snapshot.firmwares.has(firmware) { fail NotFound {} }
+
+  var found = Loops(store.read_state(snapshot, state => state.restart_counts(firmware)))
+  restarts = found.min_restarts()
+  visit_pages(
+    cursor => store.read_state(
+      snapshot,
+      state => state.restarted_successes(firmware, restarts, cursor),
+    ),
+    (board, boot) => found.add(board, boot),
+  )
   visit_unsuccessful(snapshot, firmware, (board, boot) => found.add(board, boot))
 
   found.longest_first().map(run => {
@@ -171,20 +181,29 @@ fn read_model(snapshot: Frozen<State>, firmware: Name) -> Model {
 
 // Visits the boots that ended without success, and then the open ones.
 fn visit_unsuccessful(snapshot: Frozen<State>, firmware: Name, visit: fn(Name, Boot)) {
+  visit_pages(
+    cursor => store.read_state(snapshot, state => state.unsuccessful_boots(firmware, cursor)),
+    visit,
+  )
+  for (board, boot) in snapshot.open_boots() {
+    if boot.firmware == firmware { visit(board, boot) }
+    let_collector_run()
+  }
+}
+
+fn visit_pages(
+  read_page: fn(Str) -> store.Page<(Name, Boot)> fails error.Error,
+  visit: fn(Name, Boot),
+) {
   var cursor = ""
   loop {
-    page = store.read_state(snapshot, state => state.unsuccessful_boots(firmware, cursor))
+    page = read_page(cursor)
     for (board, boot) in page.items {
       visit(board, boot)
       let_collector_run()
     }
 
     cursor = page.next else break
-  }
-
-  for (board, boot) in snapshot.open_boots() {
-    if boot.firmware == firmware { visit(board, boot) }
-    let_collector_run()
   }
 }
 

@@ -28,21 +28,29 @@ BoardIndexes is store.Indexes<Name, Board> {
 // A board's name, and the boot's number.
 pub type BootId = (Name, Int)
 
-// These find boots by their firmware, and the learned ones by their board too.
+// These all find boots by their firmware first.
 data BootIndexes {
   unsuccessful: store.Index<Name>,
-  learned: store.Index<(Name, Name)>,
-  with_later_passes: store.Index<(Name, Moment)>,  // Learned ones, by when they began.
+  learned: store.Index<(Name, Name)>,              // By board.
+  learned_restarts: store.Index<(Name, Int)>,      // The same boots, by their number of restarts.
+  with_later_passes: store.Index<(Name, Moment)>,  // Those that restarted, by when they began.
+  restarted_successes: store.Index<(Name, Int)>,   // With gaps or not, by their number of restarts.
 }
 
 BootIndexes is store.Indexes<BootId, Boot> {
   fn add_keys(edit self, id: BootId, boot: Boot) {
+    restarts = boot.restarts()
     if boot.is_complete_success() {
       @learned.add((boot.firmware, id.0))
+      @learned_restarts.add((boot.firmware, restarts))
       if boot.steps.has(:restart) { @with_later_passes.add((boot.firmware, boot.began)) }
     }
 
-    if boot.outcome is not :succeeded { @unsuccessful.add(boot.firmware) }
+    if boot.outcome is not :succeeded {
+      @unsuccessful.add(boot.firmware)
+    } else if restarts > 0 {
+      @restarted_successes.add((boot.firmware, restarts))
+    }
   }
 }
 
@@ -328,6 +336,30 @@ pub fn State.open_boots(self) -> List<(Name, Boot)> {
 // The next of a firmware's boots that ended without success, by board and then by number.
 pub fn State.unsuccessful_boots(self, firmware: Name, cursor: Str) -> store.Page<(Name, Boot)> {
   @boots.all_with_key(it => it.unsuccessful, firmware).page(cursor, 100, (id, boot) => (id.0, boot))
+}
+
+// The next of a firmware's successful boots that made at least this many declared restarts.
+pub fn State.restarted_successes(
+  self,
+  firmware: Name,
+  restarts: Int,
+  cursor: Str,
+) -> store.Page<(Name, Boot)> {
+  @boots
+    .all_by(it => it.restarted_successes)
+    .under(firmware)
+    .from((firmware, restarts))
+    .page(cursor, 100, (id, boot) => (id.0, boot))
+}
+
+// How many of a firmware's complete, successful boots made 0 declared restarts, 1, and so on.
+pub fn State.restart_counts(self, firmware: Name) -> List<Size> {
+  last = @boots.all_by(it => it.learned_restarts).under(firmware).reversed().limit(1)
+  most = last.map(row => row.walk_key().1).first() else return []
+  List.filled_by(
+    most + 1,
+    restarts => @boots.count_by(it => it.learned_restarts, (firmware, restarts)),
+  )
 }
 
 // Two samples of up to `count` of a board's complete, successful boots, which never overlap. The
