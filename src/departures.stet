@@ -146,17 +146,22 @@ fn first_wrong_step(models: Models, boot: Boot) -> Finding? {
   if model.known.is_empty() { return none }
 
   has_gap = boot.steps.has(:gap)
-  var reached = Set<Code>(), since_restart = Set<Code>(), is_after_gap = false
-  var later_pass: [Step]? = none
+  var since_restart = Set<Code>(), is_after_gap = false
+  var in_boot = Progress(model), in_pass = Progress(models.later), later_pass: [Step]? = none
   for at, step in boot.steps {
-    invariant every code: Code { reached.has(code) == reaches(boot.steps[..at], code) }
     invariant every code: Code { since_restart.has(code) == is_in_run(boot.steps, at, code) }
     invariant is_after_gap == boot.steps[..at].has(:gap)
     invariant is_normal_until(models, boot, at)
 
     :checkpoint(code, _) = step else {
       since_restart.clear()  // A gap may hide a restart.
-      if step is :gap { is_after_gap = true } else { later_pass = boot.pass_after(at) }
+      if step is :gap {
+        is_after_gap = true
+      } else {
+        later_pass = boot.pass_after(at)
+        in_pass = Progress(models.later)
+      }
+
       continue
     }
 
@@ -164,67 +169,49 @@ fn first_wrong_step(models: Models, boot: Boot) -> Finding? {
       :unfamiliar(code)
     } else if since_restart.has(code) and not model.repeating.has(code) {
       :repeated(code)
-    } else if is_after_gap or reached.has(code) {
+    } else if is_after_gap {
       none  // Any code may have first appeared in a gap, so the order after one is unknown.
+    } else if in_boot.reach(code, model, boot.steps, has_gap) is some(misplaced) {
+      misplaced
+    } else if later_pass is some(pass)
+        and in_pass.reach(code, models.later, pass, has_gap) is some(misplaced) {
+      :after_restart(misplaced)
     } else {
-      misplacement(model, boot.steps, has_gap, reached, code)
+      none
     }
 
     if departure is some(found) { return Finding { departure: found, is_after_gap } }
-    if later_pass is some(pass)
-        and not is_after_gap
-        and not since_restart.has(code)
-        and misplacement(models.later, pass, has_gap, since_restart, code) is some(within) {
-      return Finding { departure: :after_restart(within), is_after_gap }
-    }
-
-    reached.add(code)
     since_restart.add(code)
   }
 
   none
 }
 
-// What's wrong with reaching `code` when just the codes in `reached` have come before it.
-fn misplacement(
-  model: Model,
-  steps: [Step],
-  has_gap: Bool,
-  reached: Set<Code>,
-  code: Code,
-) -> Departure? {
-  claim match result {
-    none => (every needed in model.required {
-      reached.has(needed) or not model.order.holds(needed, code)
-    })
-      and every earlier: Code {
-        not (reached.has(earlier) and model.order.holds(code, earlier))
-      }
-    some(:skipped(needed)) => model.required.has(needed)
-      and model.order.holds(needed, code)
-      and surely_lacks(steps, has_gap, needed)
-    some(:out_of_order(early, overtaken)) => model.order.holds(overtaken, early)
-      and if code == early {
-        model.required.has(overtaken)
-          and not reached.has(overtaken)
-          and not surely_lacks(steps, has_gap, overtaken)
-      } else {
-        code == overtaken and reached.has(early)
-      }
-    some(_) => false
-  }
+// How far a whole boot, or one later pass, has come. The `missing` codes are the required ones that
+// it hasn't reached.
+type Progress { reached: Set<Code> = Set(), missing: List<Code> }
 
-  for needed in model.required {
-    if reached.has(needed) or not model.order.holds(needed, code) { continue }
+fn Progress.new(model: Model) -> Progress { Progress { missing: model.required } }
+
+// Goes on to `code`, or says what's wrong with reaching it now.
+fn Progress.reach(edit self, code: Code, model: Model, steps: [Step], has_gap: Bool) -> Departure? {
+  if @reached.has(code) { return none }
+  for needed in @missing {
+    if not model.order.holds(needed, code) { continue }
     may_come_later = has_gap or steps.any(step => step.code() == needed)
     return if may_come_later { :out_of_order(code, needed) } else { :skipped(needed) }
   }
 
-  // An optional code isn't missed, so it's only out of order once it turns up.
-  for earlier in reached {
-    if model.order.holds(code, earlier) { return :out_of_order(earlier, code) }
+  if @missing.has(code) {
+    @missing.retain(needed => needed != code)
+  } else {
+    // An optional code isn't missed, so it's only out of order once it turns up.
+    for earlier in @reached {
+      if model.order.holds(code, earlier) { return :out_of_order(earlier, code) }
+    }
   }
 
+  @reached.add(code)
   none
 }
 
