@@ -30,7 +30,7 @@ pub spec fn is_first_departure(models: Models, boot: Boot, finding: Finding) -> 
         and finding.is_after_gap == steps[..at].has(:gap)
     }
     :after_restart(within) => not finding.is_after_gap and any at in 0..steps.size {
-      departs_after_restart(models.later, boot, at, within)
+      departs_after_restart(models, boot, at, within)
         and is_normal_until(models, boot, at)
         and every other: Departure { not departs_at(models.whole, steps, at, other) }
     }
@@ -48,7 +48,7 @@ spec fn is_normal_until(models: Models, boot: Boot, end: Int) -> Bool {
   every at in 0..end {
     every departure: Departure {
       not departs_at(models.whole, boot.steps, at, departure)
-        and not departs_after_restart(models.later, boot, at, departure)
+        and not departs_after_restart(models, boot, at, departure)
     }
   }
 }
@@ -66,16 +66,12 @@ spec fn departs_at(model: Model, steps: [Step], at: Int, departure: Departure) -
 
 // Whether step number `at` is in a later pass, with no gap before it, and shows this departure
 // there.
-spec fn departs_after_restart(later: Model, boot: Boot, at: Int, departure: Departure) -> Bool {
-  0 <= at < boot.steps.size and not boot.steps[..at].has(:gap) and any restart in 0..at {
+spec fn departs_after_restart(models: Models, boot: Boot, at: Int, departure: Departure) -> Bool {
+  if models.whole.known.size == 0 or not (0 <= at < boot.steps.size) { return false }
+  has_gap = boot.steps.has(:gap)
+  not boot.steps[..at].has(:gap) and any restart in 0..at {
     boot.steps[restart] is :restart
-      and is_misplaced(
-        later,
-        boot.pass_after(restart),
-        boot.steps.has(:gap),
-        at - restart - 1,
-        departure,
-      )
+      and is_misplaced(models.later, boot.pass_after(restart), has_gap, at - restart - 1, departure)
   }
 }
 
@@ -148,16 +144,27 @@ fn first_wrong_step(models: Models, boot: Boot) -> Finding? {
   has_gap = boot.steps.has(:gap)
   var since_restart = Set<Code>(), is_after_gap = false
   var in_boot = Progress(model), in_pass = Progress(models.later), later_pass: [Step]? = none
+  spec var restart = -1
   for at, step in boot.steps {
     invariant every code: Code { since_restart.has(code) == is_in_run(boot.steps, at, code) }
     invariant is_after_gap == boot.steps[..at].has(:gap)
     invariant is_normal_until(models, boot, at)
+    invariant is_after_gap or in_boot.follows(model, boot.steps[..at])
+    invariant (later_pass is not none) == (restart >= 0)
+    invariant -1 <= restart < at
+      and every other in restart + 1..at { boot.steps[other] is not :restart }
+    invariant if later_pass is some(pass) {
+      boot.steps[restart] is :restart
+        and pass == boot.pass_after(restart)
+        and (is_after_gap or in_pass.follows(models.later, boot.steps[restart + 1..at]))
+    }
 
     :checkpoint(code, _) = step else {
       since_restart.clear()  // A gap may hide a restart.
       if step is :gap {
         is_after_gap = true
       } else {
+        spec restart = at
         later_pass = boot.pass_after(at)
         in_pass = Progress(models.later)
       }
@@ -193,8 +200,55 @@ type Progress { reached: Set<Code> = Set(), missing: List<Code> }
 
 fn Progress.new(model: Model) -> Progress { Progress { missing: model.required } }
 
+spec fn Progress.follows(self, model: Model, earlier: [Step]) -> Bool {
+  (every code: Code { @reached.has(code) == reaches(earlier, code) }) and @is_sound(model)
+}
+
+// No code that's been reached should have waited for one that's missing.
+spec fn Progress.is_sound(self, model: Model) -> Bool {
+  (every code: Code {
+    @missing.has(code) == (model.required.has(code) and not @reached.has(code))
+  })
+    and every needed: Code, code: Code {
+      not (@missing.has(needed) and @reached.has(code) and model.order.holds(needed, code))
+    }
+}
+
 // Goes on to `code`, or says what's wrong with reaching it now.
 fn Progress.reach(edit self, code: Code, model: Model, steps: [Step], has_gap: Bool) -> Departure? {
+  proved require @is_sound(model)
+  claim if result is none {
+    @is_sound(model) and every other: Code {
+      @reached.has(other) == (other == code or (old @reached).has(other))
+    }
+  }
+
+  spec reached = old @reached
+  claim match result {
+    none => reached.has(code)
+      or ((every needed in model.required {
+        reached.has(needed) or not model.order.holds(needed, code)
+      })
+        and every earlier: Code {
+          not (reached.has(earlier) and model.order.holds(code, earlier))
+        })
+    some(:skipped(needed)) => not reached.has(code)
+      and model.required.has(needed)
+      and model.order.holds(needed, code)
+      and not reached.has(needed)
+      and surely_lacks(steps, has_gap, needed)
+    some(:out_of_order(early, overtaken)) => not reached.has(code)
+      and model.order.holds(overtaken, early)
+      and if code == early {
+        model.required.has(overtaken)
+          and not reached.has(overtaken)
+          and not surely_lacks(steps, has_gap, overtaken)
+      } else {
+        code == overtaken and reached.has(early)
+      }
+    some(_) => false
+  }
+
   if @reached.has(code) { return none }
   for needed in @missing {
     if not model.order.holds(needed, code) { continue }
@@ -254,6 +308,7 @@ pub proof fn following_a_good_boot_is_normal(
 ) {
   require model.allows_for(good), begin_alike(steps, good, at + 1)
   claim not departs_at(model, steps, at, departure)
+  claim every has_gap: Bool { not is_misplaced(model, steps, has_gap, at, departure) }
 
   if good[at] is :checkpoint(code, _) {
     prove reaches(good, code) and reaches(good[..at + 1], code)
@@ -266,6 +321,29 @@ pub proof fn following_a_good_boot_is_normal(
       }
       :after_restart(_) | :unfamiliar(_) | :hung_after(_) | :reset_after(_) => {}
     }
+  }
+}
+
+// Nor has a later pass, for as long as it does just as any later pass of a learned boot did.
+pub proof fn following_a_good_pass_is_normal(
+  models: Models,
+  good: Boot,
+  good_restart: Size,
+  boot: Boot,
+  restart: Size,
+  at: Size,
+  departure: Departure,
+) {
+  require models.later.allows_for_later_passes(good)
+  require good_restart < good.steps.size and good.steps[good_restart] is :restart
+  require restart < boot.steps.size and boot.steps[restart] is :restart
+  require begin_alike(boot.pass_after(restart), good.pass_after(good_restart), at + 1)
+  claim not departs_after_restart(models, boot, restart + 1 + at, departure)
+
+  pass = good.pass_after(good_restart)
+  if pass[at] is :checkpoint(code, _) {
+    prove reaches(pass, code)
+    following_a_good_boot_is_normal(models.later, pass, boot.pass_after(restart), at, departure)
   }
 }
 
@@ -296,4 +374,64 @@ pub proof fn times_are_ignored(models: Models, boot: Boot, other: Boot) {
   } by {
     boots.alike_boots_reach_the_same(boot.steps, other.steps, at)
   }
+
+  prove every at in 0..size {
+    every departure: Departure {
+      departs_after_restart(models, boot, at, departure)
+        == departs_after_restart(models, other, at, departure)
+    }
+  } by {
+    later_times_are_ignored(models, boot, other, at)
+  }
+}
+
+proof fn later_times_are_ignored(models: Models, boot: Boot, other: Boot, at: Int) {
+  require 0 <= at < boot.steps.size, boot.steps.size == other.steps.size
+  require begin_alike(boot.steps, other.steps, boot.steps.size)
+  claim every departure: Departure {
+    departs_after_restart(models, boot, at, departure)
+      == departs_after_restart(models, other, at, departure)
+  }
+
+  boots.alike_boots_reach_the_same(boot.steps, other.steps, at)
+  boots.alike_boots_reach_the_same(boot.steps, other.steps, boot.steps.size)
+  has_gap = boot.steps.has(:gap)
+  prove every restart in 0..at {
+    every departure: Departure {
+      is_misplaced(models.later, boot.pass_after(restart), has_gap, at - restart - 1, departure)
+        == is_misplaced(
+          models.later,
+          other.pass_after(restart),
+          has_gap,
+          at - restart - 1,
+          departure,
+        )
+    }
+  } by {
+    boots.alike_boots_have_alike_passes(boot, other, restart)
+    alike_steps_are_misplaced_alike(
+      models.later,
+      boot.pass_after(restart),
+      other.pass_after(restart),
+      has_gap,
+      at - restart - 1,
+    )
+  }
+}
+
+proof fn alike_steps_are_misplaced_alike(
+  model: Model,
+  steps: [Step],
+  others: [Step],
+  has_gap: Bool,
+  at: Int,
+) {
+  require steps.size == others.size, begin_alike(steps, others, steps.size)
+  claim every departure: Departure {
+    is_misplaced(model, steps, has_gap, at, departure)
+      == is_misplaced(model, others, has_gap, at, departure)
+  }
+
+  boots.alike_boots_reach_the_same(steps, others, steps.size)
+  if 0 <= at < steps.size { boots.alike_boots_reach_the_same(steps, others, at) }
 }

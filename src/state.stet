@@ -94,6 +94,7 @@ pub State is saved_state.Stored {
     tx.guard_rule("a boot that has ended is never changed or removed", boots_are_fixed)
 
     proved require if before.has_learned_all() { after.has_learned_all() }
+    proved require after.keeps_later_passes_of(before)
     proved require after.keeps_boots_of(before)
   }
 }
@@ -111,6 +112,23 @@ spec fn State.has_learned_all(self) -> Bool {
 }
 
 pub proof fn a_new_state_has_learned_all() { claim State {}.has_learned_all() }
+
+// Whether the later passes of each newly saved boot are learned, and no older boot's are forgotten.
+// That holds from any start, including the data of a version that didn't learn them.
+spec fn State.keeps_later_passes_of(self, before: State) -> Bool {
+  every id: BootId {
+    if before.has_learned_later_passes(id) { @has_learned_later_passes(id) }
+  }
+}
+
+spec fn State.has_learned_later_passes(self, id: BootId) -> Bool {
+  if @boots.row(id) is some(boot)
+      and boot.outcome is :succeeded
+      and not boot.steps.has(:gap)
+      and boot.steps.has(:restart) {
+    @later_models.row(boot.firmware) is some(model) and model.allows_for_later_passes(boot)
+  }
+}
 
 // Whether every boot, open or ended, is still there, with its gaps and its hang.
 spec fn State.keeps_boots_of(self, before: State) -> Bool {
@@ -211,6 +229,7 @@ pub fn State.release(edit self, name: Name, lab: Lab, now: Moment) {
 
 fn State.advance(edit self, name: Name, take board: Board, events: [Event], lab: Lab, now: Moment) {
   claim if (old self).has_learned_all() { @has_learned_all() }
+  claim @keeps_later_passes_of(old self)
   proved require if @boards.row(name) is some(saved) { identical(saved.divider, board.divider) }
   claim @keeps_boots_of(old self)
 
@@ -231,6 +250,7 @@ fn State.advance(edit self, name: Name, take board: Board, events: [Event], lab:
 
 fn State.apply(edit self, name: Name, edit divider: Divider, event: Event, lab: Lab, now: Moment) {
   claim if (old self).has_learned_all() { @has_learned_all() }
+  claim @keeps_later_passes_of(old self)
   claim every id: BootId {
     id.0 == name or identical(@boots.row(id), (old self).boots.row(id))
   }
@@ -256,6 +276,7 @@ fn State.apply(edit self, name: Name, edit divider: Divider, event: Event, lab: 
 
 fn State.add_boot(edit self, board: Name, boot: Boot) {
   claim if (old self).has_learned_all() { @has_learned_all() }
+  claim @keeps_later_passes_of(old self)
   claim (old self).boots.row((board, boot.number)) is none
   claim identical(@boots.row((board, boot.number)), some(boot))
   claim @boots.differs_only_at(old @boots, (board, boot.number))
@@ -275,8 +296,8 @@ fn State.add_boot(edit self, board: Name, boot: Boot) {
 }
 
 fn State.learn_later_passes(edit self, boot: Boot) {
-  before = @later_model(boot.firmware)
-  var model = copy before
+  before = @later_models.get(boot.firmware)
+  var model = copy (before else Model())
   model.learn_later_passes(boot)
   if model != before { @later_models.put(boot.firmware, model) }
 }
@@ -307,10 +328,8 @@ pub fn State.catch_up(edit self, firmware: Name) {
 
 pub fn State.model(self, firmware: Name) -> Model? { @models.get(firmware) }
 
-fn State.later_model(self, firmware: Name) -> Model { @later_models.get(firmware) else Model() }
-
 pub fn State.both_models(self, firmware: Name) -> Models? {
-  Models { whole: try @model(firmware), later: @later_model(firmware) }
+  Models { whole: try @model(firmware), later: @later_models.get(firmware) else Model() }
 }
 
 // These include the boots that are hung now.
