@@ -5,88 +5,15 @@ Set BOOTS=720 for a whole night.
 """
 import os
 import random
-import socket
-import subprocess
 import time
 
-ADDRESS = ("127.0.0.1", int(os.environ["PORT"]))
+from support.rig import Adapter, Collector
+
 BOARDS = 200
 BOOTS = int(os.environ.get("BOOTS", 40))
 HOLDING_BOARDS = 20
 TEACHING_BOARDS = 70
 GOOD = [0x01, *range(0x100, 0x100 + 148), 0xA0]
-
-
-class Collector:
-    def __enter__(self):
-        address = "%s:%d" % ADDRESS
-        self.process = subprocess.Popen(
-            [os.environ["PROGRAM"], "--adapters", address, "--listen", address, "--codes", "codes"],
-            stdout=subprocess.PIPE,
-        )
-        assert self.process.stdout.readline().startswith(b"listening")
-        self.udp = socket.socket(socket.AF_INET, socket.SOCK_DGRAM)
-        self.tcp = socket.create_connection(ADDRESS, timeout=120).makefile("rw")
-        self.sent = 0
-        return self
-
-    def __exit__(self, *_):
-        self.process.terminate()
-        assert self.process.wait(60) == 0
-
-    def ask(self, command):
-        print(command, file=self.tcp, flush=True)
-        word, count = self.tcp.readline().split()
-        assert word == "OK", (command, count)
-        return [self.tcp.readline().rstrip() for _ in range(int(count))]
-
-    def expect(self, command, lines):
-        began = time.monotonic()
-        reply = self.ask(command)
-        print(f"{command}: {time.monotonic() - began:.2f}s")
-        assert reply == lines, reply[:10]
-
-    def catch_up(self, unsaved):
-        """Waits until all that was sent has been received, and all but `unsaved` dealt with."""
-        deadline = time.monotonic() + 120
-        while True:
-            counts = {k: int(v) for k, v in (w.split("=") for w in self.ask("STATUS")[0].split())}
-            done = counts["saved"] + counts["dropped"] + counts["malformed"]
-            if counts["received"] == self.sent and self.sent - done <= unsaved:
-                return counts
-            assert time.monotonic() < deadline, counts
-            time.sleep(0.001)
-
-    def send(self, text):
-        self.udp.sendto(text.encode(), ADDRESS)
-        self.sent += 1
-        if self.sent % 40 == 0:  # Any more might overflow the socket's buffer.
-            self.catch_up(unsaved=10_000)
-
-
-class Adapter:
-    def __init__(self, collector, board, firmware):
-        self.collector, self.header = collector, f"BCC1 {board} {firmware} 1"
-        self.sequence = self.clock = 0
-
-    def play(self, codes, slow=None, lose=None):
-        """Sends the codes in shuffled datagrams, one of them twice."""
-        datagrams = []
-        for first in range(0, len(codes), 50):
-            text = f"{self.header} {self.sequence}"
-            for code in codes[first : first + 50]:
-                text += f" {code:X}@{self.clock}"
-                self.sequence += 1
-                self.clock += 300 if code == slow else 100
-            if first != lose:
-                datagrams.append(text)
-        early = datagrams[:3] + datagrams[:1]
-        for text in random.sample(early, len(early)) + datagrams[3:]:
-            self.collector.send(text)
-
-    def hang(self):
-        self.clock += 70_000
-        self.collector.send(f"{self.header} {self.sequence} idle@{self.clock}")
 
 
 def play_night(collector):
