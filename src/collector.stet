@@ -7,14 +7,15 @@ import server/rules
 import server/store
 import ./datagram { Datagram }
 import ./divider { Lab }
-import ./state { database, models_per_change, Budget, Turn }
+import ./state { database, Budget, Turn }
 
 const save_interval = 1s
 const max_waiting = 100_000
 const max_udp_size = 65_536
 
-// The store limits the size of a change, and one datagram can end hundreds of boots.
-const budget = Budget { datagrams: 250, models: models_per_change }
+// The store limits a change to 64 MiB. One datagram can end hundreds of boots, and one firmware's
+// models can take 12 MB.
+const budget = Budget { datagrams: 250, models: 2 }
 
 // Counts of datagrams since the collector started.
 pub data Counts { received: Int = 0, saved: Int = 0, malformed: Int = 0, dropped: Int = 0 }

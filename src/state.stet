@@ -12,8 +12,9 @@ const max_boards = 10_000
 const max_firmwares = 100_000
 const max_remembered = 1000
 
-// The store limits the size of a change, and a model can take 6 MB on disk and more in memory.
-pub const models_per_change = 4
+// The store limits a change to 64 MiB, and each of a firmware's two models can take 6 MB on disk
+// and more in memory.
+const max_held_firmwares = 4
 
 pub data Board { firmware: Name, last_heard: Moment, sequencer: Sequencer, divider: Divider }
 
@@ -165,7 +166,7 @@ pub fn State.receive(edit self, received: Datagram, lab: Lab, now: Moment) -> Bo
   // All that a board is holding may have to be delivered in one change.
   var in_waiting = board.sequencer.held_firmwares()
   in_waiting.add(received.firmware)
-  if in_waiting.size > models_per_change { return false }
+  if in_waiting.size > max_held_firmwares { return false }
 
   if not @firmwares.has(received.firmware) {
     if @firmwares.size() >= max_firmwares { return false }
