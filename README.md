@@ -14,6 +14,10 @@ and stages that have become slower.
 There's no sign-in on either port, so keep both on the lab's own network. Boots are never deleted: a
 night of 200 boards, each booting 720 times through 150 codes, takes about 400 MB.
 
+The first start on data from before later passes were learned reads the saved boots before it listens.
+That takes a few seconds for 15,000. Copy the data folder first if you may want to go back, since the
+earlier version can't open it afterward.
+
 To try it, send one good boot and one that hangs, from bash:
 
     echo 'BCC1 slot1 v1 1 0 01@0 10@40 20@90 30@900 A0@1500' > /dev/udp/127.0.0.1/7400
@@ -48,9 +52,9 @@ A command is one line. The reply is `OK n` and then n lines, or `ERR` and one of
 | Command | Reply |
 |-|-|
 | `FAILURES firmware` | Failed boots by first departure, largest group first, with examples as `board#boot` |
-| `LOOPS firmware` | Reset loops, longest first |
+| `LOOPS firmware` | Reset loops, longest first, including those that ended in success |
 | `SLOWER firmware [baseline]` | Stages that are slower than they first were, or than on the baseline firmware |
-| `MODEL firmware` | Each code that's been learned, and whether it's required and may repeat |
+| `MODEL firmware` | Each code that's been learned from whole boots, and whether it's required and may repeat |
 | `ORDER firmware code` | The codes that it follows and precedes |
 | `FIRMWARES` | How each firmware's boots ended, and how many were learned from |
 | `BOARDS` | What each board is doing, its gaps, its stale datagrams, and how long its adapter has been silent |
@@ -60,13 +64,43 @@ A command is one line. The reply is `OK n` and then n lines, or `ERR` and one of
 
 A departure is `skipped X`, `reached X before Y`, `repeated X` or `unfamiliar X`. If a boot was normal
 to its end, it's `hung after X` or `reset after X`. `after-gap` counts a group's boots that had lost
-checkpoints by then, and so may really have departed earlier. [NOTES.md](NOTES.md) has the finer rules.
+checkpoints by then, and so may really have departed earlier.
+
+A *later pass* runs from the start code that follows a declared restart to the next start code, or to
+the boot's end. It may rightly differ from the first pass, so it's also judged by the later passes of
+good boots. That can give `skipped X after a restart` or `reached X before Y after a restart`.
+[NOTES.md](NOTES.md) has the finer rules.
+
+## Limits
+- A declared restart that outlasts `--hang-after` is called a hang, so raise that if restarts are slow.
+  One that brings new firmware also ends the boot. The next boot begins with a gap, and isn't learned from.
+- A board that goes quiet straight after a gap isn't called hung, so a hang is missed if its last
+  datagram is lost. List the OS's codes as `ignore`, or after a gap one looks like a boot that hangs.
+- A board's first boot is taken as whole, even if its adapter was plugged in during a declared restart.
+- Past about 1,000 different codes, a skip may show as a plain hang. Nothing is learned from a boot of
+  over 4,096 steps.
+
+Late datagrams can change a boot, and hide a hang, in three cases:
+- Two new sessions are taken in the order first heard. If that's wrong, the live one's next minute
+  becomes a gap.
+- A copy that comes over a minute after its session ended looks like a new session, and does the same.
+  Its boots are also counted again.
+- If a checkpoint whose clock has gone back overtakes a heartbeat, a hang that only that heartbeat
+  showed is missed.
+
+If an adapter sends a sequence number that's too high, or restarts without a new session, all its
+datagrams are stale until their numbers catch up, and its board's hangs are missed. In `BOARDS`, its
+`stale` count keeps rising while `boots` stands still. To cure it, have it begin a new session, with a
+number that it hasn't just used.
 
 ## What's proved, and what's only tested
 These are proved of every change to the saved data, assuming that Stet's store works as it says:
 - Each firmware's model has learned from every saved, complete, successful boot of that firmware. It
   holds no ordering that one of them broke, requires no code that one lacked, and allows every code
   and repeat that one had. This starts from an empty store, and isn't checked of data that's read back.
+- The same goes for the orderings and required codes of later passes. Every later pass of a complete,
+  successful boot is learned from as the boot is saved, and no change forgets one that was learned.
+  Learning from those that an earlier version saved is only tested.
 - No boot disappears, open or ended. It keeps all its steps or else has a gap, and once it has a gap
   it always will.
 - A hung boot stays hung unless it gets another checkpoint. This leaves out boots of over 4,096 steps.
@@ -90,11 +124,15 @@ These are proved of the functions that parse, sequence, divide and judge:
   undo it, and once a heartbeat has shown the hang, nor does a start code.
 - Every hung or reset boot that has a checkpoint gets a departure. It's true of the boot and the model,
   and no earlier step shows one. So `hung after` and `reset after` mean that no step does. A code is
-  only called skipped if it's required, the boot doesn't have it, and the boot has no gap.
+  only called skipped if it's required, the boot (or that later pass) doesn't have it, and the boot has
+  no gap. No departure after a restart follows a gap, or displaces the whole boot's at the same step.
 - No boot that the model has learned from did what a failure is blamed for, and a boot hasn't departed
-  for as long as it does just as one of them did.
+  as a whole for as long as it does just as one of them did. For a departure after a restart, the same
+  goes for a later pass and the later passes that have been learned from.
 - A boot is counted in the group of that departure and no other, even if the finding was remembered
   from another boot.
+- The usual number of restarts is the lower median of the counts that it's given. Counting the boots,
+  and listing the loops, is only tested.
 
 That an ended boot never changes is checked on every save.
 
@@ -102,7 +140,7 @@ The rest is only tested. That includes:
 - The wiring: that the sequencer's events all reach the divider, and that `FAILURES` reads the right
   model and boots, and words its lines rightly.
 - That a whole stream gives the same boots when its datagrams are repeated or up to 2 seconds late.
-  The open questions in NOTES.md have the cases where it may not.
+  Limits, above, has the cases where it may not.
 - Which sessions count as ended, and whether a boot is found to have succeeded, hung or reset.
 - That a model learns all it can, and nothing from another firmware. NOTES.md has its size limits.
 - The list of codes, loops, slower stages, the quotas, the size of a save, and recovery from crashes
