@@ -112,12 +112,3 @@ pub proof fn alike_boots_reach_the_same(steps: [Step], others: [Step], count: In
 
   if count > 0 { alike_boots_reach_the_same(steps, others, count - 1) }
 }
-
-pub proof fn alike_boots_have_alike_passes(boot: Boot, other: Boot, restart: Int) {
-  require 0 <= restart < boot.steps.size, boot.steps.size == other.steps.size
-  require begin_alike(boot.steps, other.steps, boot.steps.size)
-
-  spec pass = boot.pass_after(restart)
-  claim pass.size == other.pass_after(restart).size
-  claim begin_alike(pass, other.pass_after(restart), pass.size)
-}

@@ -342,7 +342,6 @@ pub proof fn following_a_good_pass_is_normal(
 
   pass = good.pass_after(good_restart)
   if pass[at] is :checkpoint(code, _) {
-    prove reaches(pass, code)
     following_a_good_boot_is_normal(models.later, pass, boot.pass_after(restart), at, departure)
   }
 }
@@ -372,6 +371,7 @@ pub proof fn times_are_ignored(models: Models, boot: Boot, other: Boot) {
         == departs_at(models.whole, other.steps, at, departure)
     }
   } by {
+    // A departure only depends on the codes and gaps, which the two boots share.
     boots.alike_boots_reach_the_same(boot.steps, other.steps, at)
   }
 
@@ -380,58 +380,5 @@ pub proof fn times_are_ignored(models: Models, boot: Boot, other: Boot) {
       departs_after_restart(models, boot, at, departure)
         == departs_after_restart(models, other, at, departure)
     }
-  } by {
-    later_times_are_ignored(models, boot, other, at)
   }
-}
-
-proof fn later_times_are_ignored(models: Models, boot: Boot, other: Boot, at: Int) {
-  require 0 <= at < boot.steps.size, boot.steps.size == other.steps.size
-  require begin_alike(boot.steps, other.steps, boot.steps.size)
-  claim every departure: Departure {
-    departs_after_restart(models, boot, at, departure)
-      == departs_after_restart(models, other, at, departure)
-  }
-
-  boots.alike_boots_reach_the_same(boot.steps, other.steps, at)
-  boots.alike_boots_reach_the_same(boot.steps, other.steps, boot.steps.size)
-  has_gap = boot.steps.has(:gap)
-  prove every restart in 0..at {
-    every departure: Departure {
-      is_misplaced(models.later, boot.pass_after(restart), has_gap, at - restart - 1, departure)
-        == is_misplaced(
-          models.later,
-          other.pass_after(restart),
-          has_gap,
-          at - restart - 1,
-          departure,
-        )
-    }
-  } by {
-    boots.alike_boots_have_alike_passes(boot, other, restart)
-    alike_steps_are_misplaced_alike(
-      models.later,
-      boot.pass_after(restart),
-      other.pass_after(restart),
-      has_gap,
-      at - restart - 1,
-    )
-  }
-}
-
-proof fn alike_steps_are_misplaced_alike(
-  model: Model,
-  steps: [Step],
-  others: [Step],
-  has_gap: Bool,
-  at: Int,
-) {
-  require steps.size == others.size, begin_alike(steps, others, steps.size)
-  claim every departure: Departure {
-    is_misplaced(model, steps, has_gap, at, departure)
-      == is_misplaced(model, others, has_gap, at, departure)
-  }
-
-  boots.alike_boots_reach_the_same(steps, others, steps.size)
-  if 0 <= at < steps.size { boots.alike_boots_reach_the_same(steps, others, at) }
 }
