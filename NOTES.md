@@ -9,6 +9,7 @@ None. The owner has settled these, and README.md gives the limits that follow:
 - A wrong sequence number, or a restart without a new session, is the adapter's fault.
 - Quiet straight after a gap isn't a hang. The lab lists the OS's codes as `ignore`.
 - A board's first boot is taken as whole. The size limits stay.
+- A firmware's only good boot sets its usual restarts, and loops of equal length keep their order.
 
 ## Rules that must always hold
 1. An ordering is learned only if every complete, successful boot of that firmware obeys it. The
@@ -21,6 +22,9 @@ None. The owner has settled these, and README.md gives the limits that follow:
 6. A hang that has been reported is never lost, whatever the network or the collector does next.
 7. What's learned about later passes is obeyed by every later pass of every complete, successful boot
    of that firmware, whenever it was saved.
+8. A window never changes a boot's departure or a loop's length.
+9. Two windows that meet count each failed boot in them exactly once.
+10. A group's `end` lines add up to its `boots`, as do its `board` lines, and no rate exceeds 100%.
 
 ## Other rules
 - A boot is complete if it has no gap. One that may be the second half of a declared restart begins
@@ -48,6 +52,17 @@ None. The owner has settled these, and README.md gives the limits that follow:
   restarts than is usual. That's the median over the firmware's complete, successful boots, the lower
   of the middle two if their count is even, and 0 if there are none.
 - A loop isn't a departure. One that succeeded is still learned from, and stays out of FAILURES.
+- A loop is in a window if any of its boots is. An undeclared loop's boots are those that reset, and
+  not the one after them. Of two loops of equal length, one that succeeded comes first.
+- A window only chooses the boots to report. What's normal comes from all the firmware's good boots.
+- A boot is in a window if `since` <= `began` < `until`. `began` is the collector's clock as it saves
+  the boot's first checkpoint, which is up to a second after that came, or about three after a gap.
+- A window's time is read to the nanosecond, and has to fall in the years 0 to 9999 in UTC. Its offset
+  is `Z` or like `+08:00`, and not `+08` or `+0800`. A bad window is refused before anything is looked up.
+- Given a window, FIRMWARES lists a firmware whose only boot in it is still booting, with zero counts.
+- In FAILURES, `see=` names the five boards with the most boots in the group, and then goes by name.
+  Groups of equal size go by their first boots in the window: ended before open, then by board and number.
+- A board's rate in GROUP is over its succeeded, hung and reset boots on that firmware, in the window.
 - A stage lasts from its code to the next. Its repeats are added up between declared restarts, and the
   longest total counts. It's slower on a board if its median is up by both 20% and 10 ms, between two
   samples of 5 to 20 of that board's complete, successful boots.
