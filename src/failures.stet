@@ -5,12 +5,22 @@ import ./models { Models }
 import ./terms { Name }
 
 const max_remembered = 1000
+const max_latest = 5
+
+// One board's boots in a group, with the numbers of the latest few, newest first.
+pub data Share { boots: Size = 0, latest: List<Int> = [] }
+
+fn Share.add(edit self, number: Int) {
+  @boots += 1
+  @latest.insert(0, number)
+  @latest.truncate(max_latest)
+}
 
 pub data Group {
   departure: Departure,
   boots: Int = 0,
   after_gap: Int = 0,
-  latest: Map<Name, Int> = Map(),  // The number of each board's latest boot in the group.
+  boards: Map<Name, Share> = Map(),
 }
 
 pub type Failures {
@@ -35,7 +45,9 @@ pub fn Failures.add(edit self, board: Name, boot: Boot) {
       and @groups.get(finding.departure) is some(group)
       and group.boots == before.boots + 1
       and group.after_gap == before.after_gap + (if finding.is_after_gap { 1 } else { 0 })
-      and group.latest.get(board) == boot.number
+      and group.boards.get(board) is some(share)
+      and share.boots == (before.boards.get(board)?.boots else 0) + 1
+      and share.latest.first() == boot.number
   }
 
   claim every other: Departure {
@@ -46,7 +58,7 @@ pub fn Failures.add(edit self, board: Name, boot: Boot) {
   edit group = @groups.get_or_insert(departure, Group { departure })
   group.boots += 1
   if is_after_gap { group.after_gap += 1 }
-  group.latest[board] = boot.number
+  group.boards.get_or_insert(board, Share {}).add(boot.number)
 }
 
 pub fn Failures.largest_first(self) -> List<Group> {

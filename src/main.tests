@@ -9,8 +9,8 @@ with scenarios
 
 const arguments = ["--listen", "127.0.0.1:8090", "--adapters", "127.0.0.1:8091", "--codes", "codes"]
 
-fn with_server(scenario: fn()) {
-  scenarios.run(main, settings: arguments, files: [("codes", helpers.codes)], () => {
+fn with_server(scenario: fn(), codes: Str = helpers.codes) {
+  scenarios.run(main, settings: arguments, files: [("codes", codes)], () => {
     udp_connect_to("adapter", 8091)
     scenario()
   })
@@ -191,21 +191,28 @@ test "a report names each kind of wrong step" {
   })
 }
 
-// Plays boots on board b and firmware v1. Among the codes, "lost" is a lost datagram that held one
-// checkpoint, and "hang" is a heartbeat 70 seconds later.
-fn play(boots: [Str]) {
-  var sequence = 0, clock = 0
-  for word in boots.join(" ").words() {
-    clock += if word == "hang" { 70_000 } else { 1 }
-    code = if word == "hang" { "idle" } else { word }
-    if word != "lost" {
-      _ = write_bytes("adapter", "BCC1 b v1 1 {sequence} {code}@{clock}", 1ms)
-    }
+data Adapter { sequence: Int = 0, clock: Int = 0 }
+data Rack { adapters: Map<Text, Adapter> = Map() }
 
-    if word != "hang" { sequence += 1 }
+// Among the codes, "lost" is a lost datagram that held one checkpoint, and "hang" is a heartbeat 70
+// seconds later.
+fn Rack.play(edit self, board: Str, boots: [Str], firmware: Str = "v1") {
+  edit adapter = @adapters.get_or_insert(board, Adapter {})
+  for word in boots.join(" ").words() {
+    adapter.clock += if word == "hang" { 70_000 } else { 1 }
+    code = if word == "hang" { "idle" } else { word }
+    text = "BCC1 {board} {firmware} 1 {adapter.sequence} {code}@{adapter.clock}"
+    if word != "lost" { _ = write_bytes("adapter", text, 1ms) }
+    if word != "hang" { adapter.sequence += 1 }
   }
 
   wait(4s)
+}
+
+// Plays all of board b's boots.
+fn play(boots: [Str]) {
+  var rack = Rack {}
+  rack.play("b", boots)
 }
 
 const first_pass = "01 10 15 20 2F"
@@ -347,6 +354,26 @@ test "the declared loops are the boots with three more restarts than the median"
   with_server(() => {
     play([night.map(((restarts, ending)) => restarting(restarts, ending.last_pass)).join(" ")])
     expect ask("LOOPS v1").lines()[1..].sorted().join(", ") == expected.join(", ")
+  })
+}
+
+const normal = "01 10 20 30 40 A0"
+const skip = "01 10 30 hang"
+
+// The codes have no descriptions here.
+fn with_rack(scenario: fn(edit Rack)) {
+  with_server(codes: "01 start\n2F restart\nA0 success", () => {
+    var rack = Rack {}
+    scenario(edit rack)
+  })
+}
+
+test "a group's examples are the five boards with the most boots in it" {
+  with_rack(rack => {
+    for board in "a b c d e f g".words() { rack.play(board, [normal]) }
+    for board in "a b c d e f f g g g g g g g".words() { rack.play(board, [skip]) }
+    expect ask("FAILURES v1")
+      == "OK 1\nboots=14 boards=7 after-gap=0 see=g#8,f#3,a#2,b#2,c#2 skipped 20"
   })
 }
 

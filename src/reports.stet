@@ -6,7 +6,7 @@ import ./boots { Boot }
 import ./catalog { Catalog }
 import ./collector { Inbox }
 import ./departures { Departure }
-import ./failures { Failures }
+import ./failures { Failures, Group }
 import ./loops { Loops }
 import ./models { Model }
 import ./slowdowns { Slowdown }
@@ -106,12 +106,14 @@ pub fn failure_groups(firmware: Name, codes: Catalog) -> List<Text> {
   var found = Failures(models)
   visit_unsuccessful(snapshot, firmware, (board, boot) => found.add(board, boot))
 
-  found.largest_first().map(group => {
-    counts = "boots={group.boots} boards={group.latest.size} after-gap={group.after_gap}"
-    latest = group.latest.map((board, number) => "{board}#{number}")
-    examples = latest.first_items(max_examples).join(",")
-    "{counts} see={examples} {departure_text(group.departure, codes)}"
-  })
+  found.largest_first().map(group => group_line(group, codes))
+}
+
+fn group_line(group: Group, codes: Catalog) -> Text {
+  counts = "boots={group.boots} boards={group.boards.size} after-gap={group.after_gap}"
+  worst = group.boards.entry_list().sorted_by(board => (-board.value.boots, board.key[..]))
+  examples = worst.first_items(max_examples).map(board => "{board.key}#{board.value.latest[0]}")
+  "{counts} see={examples.join(",")} {departure_text(group.departure, codes)}"
 }
 
 fn departure_text(departure: Departure, codes: Catalog) -> Text {
