@@ -3,6 +3,7 @@ import ./boots { Boot, Step }
 import ./departures { first_departure, is_first_departure, Departure, Finding }
 import ./models { Models }
 import ./terms { Name }
+import ./windows { Window }
 
 const max_remembered = 1000
 const max_latest = 5
@@ -25,6 +26,7 @@ pub data Group {
 
 pub type Failures {
   models: Models,
+  window: Window,
   groups: Map<Departure, Group> = Map(),
   // A bad firmware fails the same way all night, so each way is judged just once.
   findings: Map<Boot, Finding> = Map(),
@@ -32,13 +34,18 @@ pub type Failures {
   claim every shape, finding in @findings { first_departure(@models, shape) == finding }
   claim every departure, group in @groups { group.departure == departure }
 
-pub fn Failures.new(take models: Models) -> Failures { Failures { models } }
+pub fn Failures.new(take models: Models, window: Window = Window {}) -> Failures {
+  Failures { models, window }
+}
 
-// Add each board's boots in order. One that hasn't failed is left out.
+// Add each board's boots in order. One that hasn't failed, or began outside the window, is left
+// out.
 pub fn Failures.add(edit self, board: Name, boot: Boot) {
   // A failure is counted in the group of its first departure, and no other group changes.
-  spec found = first_departure(old @models, shape_of(boot))
-  claim (found is not none) == (boot.outcome is :hung | :reset and not boot.codes().is_empty())
+  spec is_chosen = (old @window).has(boot.began)
+  spec found = if is_chosen { first_departure(old @models, shape_of(boot)) } else { none }
+  claim (found is not none)
+    == (is_chosen and boot.outcome is :hung | :reset and not boot.codes().is_empty())
   claim if found is some(finding) {
     before = (old @groups).get(finding.departure) else Group { departure: finding.departure }
     is_first_departure(@models, boot, finding)
@@ -54,6 +61,7 @@ pub fn Failures.add(edit self, board: Name, boot: Boot) {
     found?.departure == other or @groups.get(other) == (old @groups).get(other)
   }
 
+  if not @window.has(boot.began) { return }
   Finding { departure, is_after_gap } = @judge(boot) else return
   edit group = @groups.get_or_insert(departure, Group { departure })
   group.boots += 1

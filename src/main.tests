@@ -377,6 +377,49 @@ test "a group's examples are the five boards with the most boots in it" {
   })
 }
 
+// A time on the collector's clock that's a few seconds clear of any datagram.
+fn quiet_time() -> Moment {
+  now = Clock.now()
+  wait(4s)
+  now
+}
+
+fn began(board: Str, number: Int) -> Text {
+  ask("BOOTS {board} {number}").lines()[1].cut_text("began=").1 else panic("BOOTS gives it")
+}
+
+test "a window chooses the failures, however its time is written" {
+  with_rack(rack => {
+    rack.play("a", [normal, skip, skip])
+    split = quiet_time()
+    rack.play("b", [skip, "01 10 30 01"])
+
+    spellings: List<Text> = ["{split}", "{split + 8h}".replace("Z", "+08:00"), began("b", 1)]
+    for time in spellings {
+      expect ask("FAILURES v1 until={time}")
+        == "OK 1\nboots=2 boards=1 after-gap=0 see=a#3 skipped 20"
+      expect ask("FAILURES v1 since={time}")
+        == "OK 1\nboots=2 boards=1 after-gap=0 see=b#2 skipped 20"
+    }
+  })
+}
+
+test "a bad window is a bad command, and a good one doesn't hide an unknown firmware" {
+  with_rack(rack => {
+    rack.play("a", [normal])
+    time = quiet_time()
+    expect ask("FAILURES v9 since={time}") == "ERR not-found"
+
+    commands: List<Text> = [
+      "FAILURES v1 since=2027-01-07T18:00:00",
+      "FAILURES v1 since={time} until={time}",
+      "FAILURES v1 from={time}",
+      "FAILURES v9 from={time}",
+    ]
+    for command in commands { expect ask(command) == "ERR bad-command" }
+  })
+}
+
 // A datagram of five good boots, from number `first`, in each of which the PCIe scan takes `ms`.
 fn five_boots(board: Str, firmware: Str, first: Int, ms: Int) -> Text {
   var text = "{board} {firmware} 1 {3 * (first - 1)}"

@@ -12,6 +12,7 @@ import ./models { Model }
 import ./slowdowns { Slowdown }
 import ./state { database, Board, State, Tally }
 import ./terms { Code, Name }
+import ./windows { Window }
 
 const boots_per_page = 100
 const max_examples = 5
@@ -100,10 +101,10 @@ pub fn orderings_of(firmware: Name, code: Code) -> List<Text> {
 }
 
 // Failures are judged now and not as they happen, so that they gain from all that's been learned.
-pub fn failure_groups(firmware: Name, codes: Catalog) -> List<Text> {
+pub fn failure_groups(firmware: Name, window: Window, codes: Catalog) -> List<Text> {
   snapshot = database.state()
   models = store.read_state(snapshot, state => state.both_models(firmware)) else fail NotFound {}
-  var found = Failures(models)
+  var found = Failures(models, window)
   visit_unsuccessful(snapshot, firmware, (board, boot) => found.add(board, boot))
 
   found.largest_first().map(group => group_line(group, codes))

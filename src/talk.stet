@@ -5,6 +5,7 @@ import server/listener
 import ./catalog { Catalog }
 import ./reports
 import ./terms { Code, Name }
+import ./windows { Window }
 
 const max_line_size = 256
 
@@ -46,7 +47,8 @@ fn run_command(words: [Str], codes: Catalog) -> List<Text> {
     ["FIRMWARES"] => reports.firmwares()
     ["MODEL", firmware] => reports.model_codes(parse_name(firmware), codes)
     ["ORDER", firmware, code] => reports.orderings_of(parse_name(firmware), parse_code(code))
-    ["FAILURES", firmware] => reports.failure_groups(parse_name(firmware), codes)
+    ["FAILURES", firmware, ..] =>
+      reports.failure_groups(parse_name(firmware), parse_window(words[2..]), codes)
     ["LOOPS", firmware] => reports.reset_loops(parse_name(firmware), codes)
     ["SLOWER", firmware] => reports.slower_stages(parse_name(firmware), parse_name(firmware), codes)
     ["SLOWER", firmware, baseline] =>
@@ -60,6 +62,8 @@ fn parse_name(word: Str) -> Name { Name.of(word) else fail BadCommand {} }
 fn parse_code(word: Str) -> Code { terms.parse_code(word) else fail BadCommand {} }
 
 fn parse_number(word: Str) -> Int { word.parse_digits(10) else fail BadCommand {} }
+
+fn parse_window(words: [Str]) -> Window { windows.parse(words) else fail BadCommand {} }
 
 pub fn send_goodbye(socket: net.Conn, reason: listener.EndReason) {
   match reason {
