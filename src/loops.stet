@@ -1,6 +1,7 @@
 // Finds the boards that keep resetting.
 import ./boots { Boot }
 import ./terms { Code, Name }
+import ./windows { Window }
 
 const min_resets = 3
 
@@ -11,21 +12,27 @@ pub data Loop { board: Name, kind: Kind, first_boot: Int, resets: Int, last_code
 
 pub type Loops {
   usual_restarts: Int,
+  window: Window,
   found: List<Loop> = [],
-  run: Loop? = none,  // The latest run of resets, which may be too short to count.
+  run: Loop? = none,               // The latest run of resets, which may be too short to count.
+  is_run_in_window: Bool = false,  // Whether any of its boots is.
 }
 
 // `good_boots[n]` is how many complete, successful boots made n declared restarts.
-pub fn Loops.new(good_boots: [Size]) -> Loops { Loops { usual_restarts: lower_median(good_boots) } }
+pub fn Loops.new(good_boots: [Size], window: Window = Window {}) -> Loops {
+  Loops { usual_restarts: lower_median(good_boots), window }
+}
 
 // A boot with this many declared restarts is a loop, however it ended.
 pub fn Loops.min_restarts(self) -> Int { @usual_restarts + min_resets }
 
 // Add the boots that didn't succeed by board and then by number. Successes can come in any order.
+// Add those outside the window too, since a loop that's partly in it is listed whole.
 pub fn Loops.add(edit self, board: Name, boot: Boot) {
   last_code = boot.codes().last() else panic("a boot begins with a checkpoint")
   single = Loop { board, kind: :undeclared, first_boot: boot.number, resets: 1, last_code }
-  if boot.restarts() >= @min_restarts() {
+  is_in_window = @window.has(boot.began)
+  if is_in_window and boot.restarts() >= @min_restarts() {
     @found.push(Loop { ..single, kind: :declared, resets: boot.restarts() })
   }
 
@@ -37,6 +44,8 @@ pub fn Loops.add(edit self, board: Name, boot: Boot) {
     @end_run()
     @run = single
   }
+
+  if is_in_window { @is_run_in_window = true }
 }
 
 pub fn Loops.longest_first(take self) -> List<Loop> {
@@ -45,7 +54,11 @@ pub fn Loops.longest_first(take self) -> List<Loop> {
 }
 
 fn Loops.end_run(edit self) {
-  if @run.take() is some(run) and run.resets >= min_resets { @found.push(run) }
+  if @run.take() is some(run) and run.resets >= min_resets and @is_run_in_window {
+    @found.push(run)
+  }
+
+  @is_run_in_window = false
 }
 
 // `counts[n]` is how many times n occurs.

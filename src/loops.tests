@@ -13,6 +13,24 @@ test "a loop is three or more resets in a row on one board" {
     == [("a", 5, 4), ("a", 1, 3)]
 }
 
+test "a loop is in a window if any of its boots is, even if the clock was set back" {
+  chosen = each(1..=8)
+  since = Moment.epoch() + 1h
+  var loops = Loops([], Window { since })
+  for number in 1..=8 {
+    one = boot("01 10", if number % 4 == 0 { :hung } else { :reset }, number)
+    loops.add("a", if number == chosen { Boot { ..one, began: since } } else { one })
+  }
+
+  expected: List<(Int, Int)> = match chosen {
+    1..=3 => [(1, 3)]
+    5..=7 => [(5, 3)]
+    else => []
+  }
+
+  expect loops.longest_first().map(found => (found.first_boot, found.resets)) == expected
+}
+
 test "hangs aren't resets" {
   var loops = Loops([])
   for number in 1..=3 { loops.add("a", boot("01 10", :hung, number)) }

@@ -404,6 +404,39 @@ test "a window chooses the failures, however its time is written" {
   })
 }
 
+test "a loop is listed whole in each window that it touches, but its failures are split" {
+  with_rack(rack => {
+    rack.play("a", [normal, "01 10 01 10"])
+    rack.play("b", ["01 10"])
+    split = quiet_time()
+    rack.play("a", ["01 10", normal])
+    rack.play("b", ["20 hang"])
+
+    for bound in ["since", "until"] {
+      expect ask("LOOPS v1 {bound}={split}") == "OK 1\na#2 undeclared resets=3 last at 10"
+    }
+
+    expect ask("LOOPS v1 since={split} until={split + 1s}") == "OK 0"
+    expect ask("FAILURES v1 since={split}")
+      == "OK 1\nboots=1 boards=1 after-gap=0 see=a#4 reset after 10"
+    expect ask("FAILURES v1 until={split}") == """
+      OK 2
+      boots=2 boards=1 after-gap=0 see=a#3 reset after 10
+      boots=1 boards=1 after-gap=0 see=b#1 hung after 20
+      """
+  })
+}
+
+test "the usual number of restarts comes from all the good boots, whatever the window" {
+  with_rack(rack => {
+    for restarts in [0, 0, 0, 4] { rack.play("a", [restarting(restarts, "01 10 A0")]) }
+    split = quiet_time()
+    rack.play("a", [restarting(3, "01 10 A0")])
+    expect ask("LOOPS v1 since={split}") == "OK 1\na#5 declared resets=3 last at A0"
+    expect ask("LOOPS v1 until={split}") == "OK 1\na#4 declared resets=4 last at A0"
+  })
+}
+
 test "a bad window is a bad command, and a good one doesn't hide an unknown firmware" {
   with_rack(rack => {
     rack.play("a", [normal])
@@ -412,6 +445,7 @@ test "a bad window is a bad command, and a good one doesn't hide an unknown firm
 
     commands: List<Text> = [
       "FAILURES v1 since=2027-01-07T18:00:00",
+      "LOOPS v1 until=2027-02-30T00:00:00Z",
       "FAILURES v1 since={time} until={time}",
       "FAILURES v1 from={time}",
       "FAILURES v9 from={time}",

@@ -130,11 +130,11 @@ fn departure_text(departure: Departure, codes: Catalog) -> Text {
   }
 }
 
-pub fn reset_loops(firmware: Name, codes: Catalog) -> List<Text> {
+pub fn reset_loops(firmware: Name, window: Window, codes: Catalog) -> List<Text> {
   snapshot = database.state()
   if not snapshot.firmwares.has(firmware) { fail NotFound {} }
 
-  var found = Loops(store.read_state(snapshot, state => state.restart_counts(firmware)))
+  var found = Loops(store.read_state(snapshot, state => state.restart_counts(firmware)), window)
   restarts = found.min_restarts()
   visit_pages(
     cursor => store.read_state(
