@@ -13,9 +13,9 @@ const save_interval = 1s
 const max_waiting = 100_000
 const max_udp_size = 65_536
 
-// The store limits a change to 64 MiB. One datagram can end hundreds of boots, and one firmware's
-// models can take 12 MB.
-const budget = Budget { datagrams: 250, models: 2 }
+// The store limits a change to 64 MiB, and limits its keys too. One datagram can end hundreds of
+// boots, each with a key in several indexes, and one firmware's models can take 12 MB.
+const budget = Budget { datagrams: 125, models: 2 }
 
 // Counts of datagrams since the collector started.
 pub data Counts { received: Int = 0, saved: Int = 0, malformed: Int = 0, dropped: Int = 0 }

@@ -437,15 +437,44 @@ test "the usual number of restarts comes from all the good boots, whatever the w
   })
 }
 
+test "a window leaves out an old fault, and a firmware that has no boot in it" {
+  with_rack(rack => {
+    rack.play("a", [normal, skip])
+    rack.play("b", [normal], "v0")
+    split = quiet_time()
+    rack.play("a", [normal, normal])
+
+    for firmware in ["v1", "v0"] { expect ask("FAILURES {firmware} since={split}") == "OK 0" }
+    expect ask("FIRMWARES since={split}")
+      == "OK 1\nv1 succeeded=2 learned=2 hung=0 reset=0 unknown=0"
+  })
+}
+
+test "an open boot puts its firmware in the window where it began" {
+  with_rack(rack => {
+    rack.play("a", ["01 10 hang"])
+    rack.play("b", ["01 10"], "v2")
+    rack.play("c", ["hang"], "v3")
+    split = began("b", 1)
+    expect ask("FIRMWARES until={split}")
+      == "OK 1\nv1 succeeded=0 learned=0 hung=1 reset=0 unknown=0"
+    expect ask("FIRMWARES since={split}")
+      == "OK 1\nv2 succeeded=0 learned=0 hung=0 reset=0 unknown=0"
+    expect ask("FIRMWARES").starts_with("OK 3\n")
+  })
+}
+
 test "a bad window is a bad command, and a good one doesn't hide an unknown firmware" {
   with_rack(rack => {
     rack.play("a", [normal])
     time = quiet_time()
     expect ask("FAILURES v9 since={time}") == "ERR not-found"
+    expect ask("FIRMWARES until=2020-01-02T00:00:00Z since=2020-01-01T00:00:00Z") == "OK 0"
 
     commands: List<Text> = [
       "FAILURES v1 since=2027-01-07T18:00:00",
       "LOOPS v1 until=2027-02-30T00:00:00Z",
+      "FIRMWARES since={time} since={time}",
       "FAILURES v1 since={time} until={time}",
       "FAILURES v1 from={time}",
       "FAILURES v9 from={time}",

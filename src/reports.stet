@@ -71,11 +71,32 @@ fn boot_line(board: Name, boot: Boot) -> Text {
   "{board}#{boot.number} {boot.firmware} {boot.outcome.name} {counts} began={boot.began}"
 }
 
-pub fn firmwares() -> List<Text> {
-  database.state().tallies().map((name, tally) => {
+pub fn firmwares(window: Window) -> List<Text> {
+  snapshot = database.state()
+  tallies = if window == (Window {}) {
+    snapshot.tallies()
+  } else {
+    tallies_within(snapshot, window)
+  }
+
+  tallies.map((name, tally) => {
     Tally { succeeded, learned, hung, reset, unknown } = tally
     "{name} succeeded={succeeded} learned={learned} hung={hung} reset={reset} unknown={unknown}"
   })
+}
+
+// Leaves out the firmwares that have no boot in the window, not even one that's still booting.
+fn tallies_within(snapshot: Frozen<State>, window: Window) -> Map<Name, Tally> {
+  open = snapshot.open_boots().filter(it => window.has(it.1.began)).group_by(it => it.1.firmware)
+  var tallies = Map<Name, Tally>()
+  for firmware in snapshot.firmwares.all().keys() {
+    var tally = store.read_state(snapshot, state => state.ended_within(firmware, window))
+    for (_, boot) in open.get(firmware) else [] { tally.add(boot) }
+    if open.has(firmware) or tally != (Tally {}) { tallies[firmware] = tally }
+    let_collector_run()
+  }
+
+  tallies
 }
 
 pub fn model_codes(firmware: Name, codes: Catalog) -> List<Text> {

@@ -1,12 +1,13 @@
 // The stored data, and the changes that datagrams make to it.
 import server/saved_state
 import server/store
-import ./boots { codes_of, Boot }
+import ./boots { codes_of, Boot, Outcome }
 import ./datagram { Datagram }
 import ./divider { keeps_hang, Divider, Lab }
 import ./models { Model, Models }
 import ./sequencer { Event, Sequencer }
 import ./terms { Code, Name }
+import ./windows { Window }
 
 const max_boards = 10_000
 const max_firmwares = 100_000
@@ -36,10 +37,13 @@ data BootIndexes {
   learned_restarts: store.Index<(Name, Int)>,      // The same boots, by their number of restarts.
   with_later_passes: store.Index<(Name, Moment)>,  // Those that restarted, by when they began.
   restarted_successes: store.Index<(Name, Int)>,   // With gaps or not, by their number of restarts.
+  // All of them, by outcome, by whether they were learned from, and by when they began.
+  outcomes: store.Index<(Name, Text, Bool, Moment)>,
 }
 
 BootIndexes is store.Indexes<BootId, Boot> {
   fn add_keys(edit self, id: BootId, boot: Boot) {
+    @outcomes.add((boot.firmware, boot.outcome.name, boot.is_complete_success(), boot.began))
     restarts = boot.restarts()
     if boot.is_complete_success() {
       @learned.add((boot.firmware, id.0))
@@ -64,7 +68,7 @@ pub data Tally {
   unknown: Int = 0,
 }
 
-fn Tally.add(edit self, boot: Boot) {
+pub fn Tally.add(edit self, boot: Boot) {
   if boot.is_complete_success() { @learned += 1 }
   match boot.outcome {
     :succeeded => @succeeded += 1
@@ -342,6 +346,37 @@ pub fn State.tallies(self) -> Map<Name, Tally> {
   }
 
   tallies
+}
+
+// Counts a firmware's ended boots that began in the window, without reading them.
+pub fn State.ended_within(self, firmware: Name, window: Window) -> Tally {
+  learned = @count_within(firmware, window, :succeeded, is_learned: true)
+  Tally {
+    succeeded: learned + @count_within(firmware, window, :succeeded),
+    learned,
+    hung: @count_within(firmware, window, :hung),
+    reset: @count_within(firmware, window, :reset),
+    unknown: @count_within(firmware, window, :unknown),
+  }
+}
+
+fn State.count_within(
+  self,
+  firmware: Name,
+  window: Window,
+  outcome: Outcome,
+  is_learned: Bool = false,
+) -> Size {
+  var rows = @boots.all_by(it => it.outcomes).under((firmware, outcome.name, is_learned))
+  if window.since is some(since) {
+    rows = rows.from((firmware, outcome.name, is_learned, since))
+  }
+
+  if window.until is some(until) {
+    rows = rows.before((firmware, outcome.name, is_learned, until))
+  }
+
+  rows.count()
 }
 
 pub fn State.open_boots(self) -> List<(Name, Boot)> {

@@ -44,7 +44,7 @@ fn run_command(words: [Str], codes: Catalog) -> List<Text> {
     ["BOOTS", board] => reports.boot_list(parse_name(board), Int.max_value())
     ["BOOTS", board, last] => reports.boot_list(parse_name(board), parse_number(last))
     ["BOOT", board, number] => reports.boot_steps(parse_name(board), parse_number(number), codes)
-    ["FIRMWARES"] => reports.firmwares()
+    ["FIRMWARES", ..] => reports.firmwares(parse_window(words[1..]))
     ["MODEL", firmware] => reports.model_codes(parse_name(firmware), codes)
     ["ORDER", firmware, code] => reports.orderings_of(parse_name(firmware), parse_code(code))
     ["FAILURES", firmware, ..] =>
