@@ -1,8 +1,8 @@
 // Groups a firmware's failed boots by their first departure.
-import ./boots { Boot, Step }
+import ./boots { Boot, Outcome, Step }
 import ./departures { first_departure, is_first_departure, Departure, Finding }
 import ./models { Models }
-import ./terms { Name }
+import ./terms { Code, Name }
 import ./windows { Window }
 
 const max_remembered = 1000
@@ -17,10 +17,13 @@ fn Share.add(edit self, number: Int) {
   @latest.truncate(max_latest)
 }
 
+pub data End { outcome: Outcome, last_code: Code }
+
 pub data Group {
   departure: Departure,
   boots: Int = 0,
   after_gap: Int = 0,
+  ends: Map<End, Int> = Map(),  // How many of its boots ended in each way.
   boards: Map<Name, Share> = Map(),
 }
 
@@ -66,6 +69,8 @@ pub fn Failures.add(edit self, board: Name, boot: Boot) {
   edit group = @groups.get_or_insert(departure, Group { departure })
   group.boots += 1
   if is_after_gap { group.after_gap += 1 }
+  last_code = boot.codes().last() else panic("a boot with a departure has a checkpoint")
+  group.ends.increment(End { outcome: boot.outcome, last_code })
   group.boards.get_or_insert(board, Share {}).add(boot.number)
 }
 
@@ -75,7 +80,23 @@ pub fn Failures.largest_first(self) -> List<Group> {
   @groups.values().sorted_by(group => -group.boots)
 }
 
-fn Failures.judge(edit self, boot: Boot) -> Finding? {
+pub fn Failures.group(self, departure: Departure) -> Group {
+  @groups.get(departure) else Group { departure }
+}
+
+// How many boots each board has in all the other groups.
+pub fn Failures.outside_group(self, departure: Departure) -> Map<Name, Size> {
+  var counts = Map<Name, Size>()
+  for other, group in @groups {
+    if other == departure { continue }
+    for board, share in group.boards { counts.get_or_insert(board, 0) += share.boots }
+  }
+
+  counts
+}
+
+// The boot may be outside the window.
+pub fn Failures.judge(edit self, boot: Boot) -> Finding? {
   claim result == first_departure(@models, shape_of(boot))
   claim (result is not none) == (boot.outcome is :hung | :reset and not boot.codes().is_empty())
   claim if result is some(finding) { is_first_departure(@models, boot, finding) }

@@ -6,9 +6,10 @@ import ./boots { Boot }
 import ./catalog { Catalog }
 import ./collector { Inbox }
 import ./departures { Departure }
-import ./failures { Failures, Group }
+import ./failures { Failures, Group, Share }
 import ./loops { Loops }
-import ./models { Model }
+import ./models { Model, Models }
+import ./rates { Rate }
 import ./slowdowns { Slowdown }
 import ./state { database, Board, State, Tally }
 import ./terms { Code, Name }
@@ -37,13 +38,12 @@ fn board_line(name: Name, board: Board, now: Moment) -> Text {
 }
 
 pub fn boot_list(board: Name, last: Int) -> List<Text> {
-  latest_boots(board, last, boots_per_page).map(boot => boot_line(board, boot))
+  latest_boots(database.state(), board, last, boots_per_page).map(boot => boot_line(board, boot))
 }
 
 // Each checkpoint's time is counted from the boot's first.
 pub fn boot_steps(board: Name, number: Int, codes: Catalog) -> List<Text> {
-  found = latest_boots(board, number, 1)
-  boot = found.first_where(boot => boot.number == number) else fail NotFound {}
+  boot = find_boot(database.state(), board, number)
   var lines: List<Text> = [boot_line(board, boot)]
   var first_at: Int? = none
   for step in boot.steps {
@@ -61,9 +61,13 @@ pub fn boot_steps(board: Name, number: Int, codes: Catalog) -> List<Text> {
   lines
 }
 
-fn latest_boots(board: Name, last: Int, count: Size) -> List<Boot> {
-  store.read_state(database.state(), state => state.latest_boots(board, last, count))
-    else fail NotFound {}
+fn find_boot(snapshot: Frozen<State>, board: Name, number: Int) -> Boot {
+  found = latest_boots(snapshot, board, number, 1)
+  found.first_where(boot => boot.number == number) else fail NotFound {}
+}
+
+fn latest_boots(snapshot: Frozen<State>, board: Name, last: Int, count: Size) -> List<Boot> {
+  store.read_state(snapshot, state => state.latest_boots(board, last, count)) else fail NotFound {}
 }
 
 fn boot_line(board: Name, boot: Boot) -> Text {
@@ -124,8 +128,7 @@ pub fn orderings_of(firmware: Name, code: Code) -> List<Text> {
 // Failures are judged now and not as they happen, so that they gain from all that's been learned.
 pub fn failure_groups(firmware: Name, window: Window, codes: Catalog) -> List<Text> {
   snapshot = database.state()
-  models = store.read_state(snapshot, state => state.both_models(firmware)) else fail NotFound {}
-  var found = Failures(models, window)
+  var found = Failures(read_both_models(snapshot, firmware), window)
   visit_unsuccessful(snapshot, firmware, (board, boot) => found.add(board, boot))
 
   found.largest_first().map(group => group_line(group, codes))
@@ -135,7 +138,56 @@ fn group_line(group: Group, codes: Catalog) -> Text {
   counts = "boots={group.boots} boards={group.boards.size} after-gap={group.after_gap}"
   worst = group.boards.entry_list().sorted_by(board => (-board.value.boots, board.key[..]))
   examples = worst.first_items(max_examples).map(board => "{board.key}#{board.value.latest[0]}")
-  "{counts} see={examples.join(",")} {departure_text(group.departure, codes)}"
+  "{counts} see={list_text(examples)} {departure_text(group.departure, codes)}"
+}
+
+// Opens the group that has this boot's firmware and departure.
+pub fn open_group(board: Name, number: Int, window: Window, codes: Catalog) -> List<Text> {
+  snapshot = database.state()
+  example = find_boot(snapshot, board, number)
+  firmware = example.firmware
+  var found = Failures(read_both_models(snapshot, firmware), window)
+  departure = found.judge(example)?.departure else fail NotFound {}
+
+  var unknown = Map<Name, Int>()
+  visit_unsuccessful(snapshot, firmware, (name, boot) => {
+    found.add(name, boot)
+    if boot.outcome is :unknown and window.has(boot.began) { unknown.increment(name) }
+  })
+
+  group = found.group(departure)
+  other_failures = found.outside_group(departure)
+  var board_rates = List<Rate>()
+  for name in snapshot.boards.all().keys() {
+    successes = store.read_state(snapshot, state => state.successes_within(firmware, name, window))
+    share = group.boards.get(name) else Share {}
+    others = successes + (other_failures.get(name) else 0)
+    if share.boots + others > 0 { board_rates.push(Rate { board: name, share, others }) }
+    let_collector_run()
+  }
+
+  board_lines =
+    rates.highest_first(board_rates).map(rate => rate_line(rate, unknown.get(rate.board) else 0))
+  [group_line(group, codes)] + end_lines(group, codes) + board_lines
+}
+
+fn end_lines(group: Group, codes: Catalog) -> List<Text> {
+  group.ends.entry_list()
+    .sorted_by(end => (-end.value, end.key.last_code, end.key.outcome is :reset))
+    .map(
+      end => "end boots={end.value} {end.key.outcome.name} after {codes.label(end.key.last_code)}"
+    )
+}
+
+fn rate_line(rate: Rate, unknown: Int) -> Text {
+  hundredths = rate.hundredths()
+  percent = "{hundredths / 100}.{(hundredths % 100).zero_pad(2)}%"
+  counts = "boots={rate.share.boots} of={rate.total()} rate={percent} unknown={unknown}"
+  "board {rate.board} {counts} see={list_text(rate.share.latest.map(number => "{number}"))}"
+}
+
+fn list_text(items: [Text]) -> Text {
+  if items.is_empty() { "-" } else { items.join(",") }
 }
 
 fn departure_text(departure: Departure, codes: Catalog) -> Text {
@@ -201,6 +253,10 @@ pub fn slower_stages(firmware: Name, baseline: Name, codes: Catalog) -> List<Tex
 
 fn read_model(snapshot: Frozen<State>, firmware: Name) -> Model {
   store.read_state(snapshot, state => state.model(firmware)) else fail NotFound {}
+}
+
+fn read_both_models(snapshot: Frozen<State>, firmware: Name) -> Models {
+  store.read_state(snapshot, state => state.both_models(firmware)) else fail NotFound {}
 }
 
 // Visits the boots that ended without success, and then the open ones.

@@ -33,10 +33,11 @@ pub type BootId = (Name, Int)
 // These all find boots by their firmware first.
 data BootIndexes {
   unsuccessful: store.Index<Name>,
-  learned: store.Index<(Name, Name)>,              // By board.
-  learned_restarts: store.Index<(Name, Int)>,      // The same boots, by their number of restarts.
+  learned: store.Index<(Name, Name)>,  // By board.
+  learned_restarts: store.Index<(Name, Int)>,  // The same boots, by their number of restarts.
   with_later_passes: store.Index<(Name, Moment)>,  // Those that restarted, by when they began.
-  restarted_successes: store.Index<(Name, Int)>,   // With gaps or not, by their number of restarts.
+  restarted_successes: store.Index<(Name, Int)>,  // With gaps or not, by their number of restarts.
+  successes: store.Index<(Name, Name, Moment)>,  // With gaps or not, by board and when they began.
   // All of them, by outcome, by whether they were learned from, and by when they began.
   outcomes: store.Index<(Name, Text, Bool, Moment)>,
 }
@@ -53,8 +54,9 @@ BootIndexes is store.Indexes<BootId, Boot> {
 
     if boot.outcome is not :succeeded {
       @unsuccessful.add(boot.firmware)
-    } else if restarts > 0 {
-      @restarted_successes.add((boot.firmware, restarts))
+    } else {
+      @successes.add((boot.firmware, id.0, boot.began))
+      if restarts > 0 { @restarted_successes.add((boot.firmware, restarts)) }
     }
   }
 }
@@ -376,6 +378,13 @@ fn State.count_within(
     rows = rows.before((firmware, outcome.name, is_learned, until))
   }
 
+  rows.count()
+}
+
+pub fn State.successes_within(self, firmware: Name, board: Name, window: Window) -> Size {
+  var rows = @boots.all_by(it => it.successes).under((firmware, board))
+  if window.since is some(since) { rows = rows.from((firmware, board, since)) }
+  if window.until is some(until) { rows = rows.before((firmware, board, until)) }
   rows.count()
 }
 

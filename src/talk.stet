@@ -49,6 +49,8 @@ fn run_command(words: [Str], codes: Catalog) -> List<Text> {
     ["ORDER", firmware, code] => reports.orderings_of(parse_name(firmware), parse_code(code))
     ["FAILURES", firmware, ..] =>
       reports.failure_groups(parse_name(firmware), parse_window(words[2..]), codes)
+    ["GROUP", board, number, ..] =>
+      reports.open_group(parse_name(board), parse_number(number), parse_window(words[3..]), codes)
     ["LOOPS", firmware, ..] =>
       reports.reset_loops(parse_name(firmware), parse_window(words[2..]), codes)
     ["SLOWER", firmware] => reports.slower_stages(parse_name(firmware), parse_name(firmware), codes)
