@@ -3,6 +3,7 @@ import tasks
 import server/scenarios {
   checkpoint, power_loss, send_sigterm, set_disk_fault, start, udp_connect_to, wait, write_bytes,
 }
+import ./boots { Outcome }
 import ./helpers
 
 with scenarios
@@ -555,6 +556,175 @@ test "a bad window is a bad command, and a good one doesn't hide an unknown firm
       "GROUP a 1 from={time}",
     ]
     for command in commands { expect ask(command) == "ERR bad-command" }
+  })
+}
+
+// How a boot that's cut off ends depends on its board's next one.
+table Course | codes: Str            | outcome: Outcome | departure: Str  | last_code: Str {
+  whole      | "01 10 20 30 40 A0"   | :succeeded       | ""              | "A0"
+  lossy      | "01 lost 20 30 40 A0" | :succeeded       | ""              | "A0"
+  stalls     | "01 10 hang"          | :hung            | "hung after 10" | "10"
+  skips      | "01 10 30 hang"       | :hung            | "skipped 20"    | "30"
+  skips_more | "01 10 40 hang"       | :hung            | "skipped 20"    | "40"
+  cut_off    | "01 10 30"            | :booting         | "skipped 20"    | "30"
+}
+
+type Few = Int where 0 <= it <= 2
+
+// So that loops are common, most boots are on v1, and a course that's none is cut off.
+data Plan { board: Bool, firmware: Few, hour: Few, course: Course? }
+type Trial = List<Plan> where it.size <= 14
+
+data Played {
+  board: Text,
+  number: Int,
+  firmware: Text,
+  hour: Int,
+  course: Course,
+  outcome: Outcome,
+}
+
+// Each firmware first has a good boot. The hours come in any order, as if the clock were set back.
+fn boots_of(trial: [Plan]) -> List<Played> {
+  var played = List<Played>()
+  first = Plan { board: true, firmware: 0, hour: 0, course: :whole }
+  lessons: List<Plan> = [first, Plan { ..first, firmware: 2 }]
+  for plan in lessons + trial {
+    board = if plan.board { "a" } else { "b" }
+    firmware = if plan.firmware < 2 { "v1" } else { "v2" }
+    if edit played.last_where(it => it.board == board) is some(last) and last.outcome is :booting {
+      last.outcome = if last.firmware == firmware { :reset } else { :unknown }
+    }
+
+    number = played.count(it => it.board == board) + 1
+    course = plan.course else :cut_off
+    played.push(Played {
+      board,
+      number,
+      firmware,
+      hour: plan.hour,
+      course,
+      outcome: course.outcome,
+    })
+  }
+
+  played
+}
+
+// These are slow, plain versions of the reports, written from the rules. `chosen` is a window's
+// boots.
+fn plain_firmware(firmware: Str, chosen: [Played]) -> Text {
+  outcomes: [Outcome; 4] = [:succeeded, :hung, :reset, :unknown]
+  counts = outcomes.map(outcome => "{outcome.name}={chosen.count(it => it.outcome == outcome)}")
+  "{firmware} {counts[0]} learned={chosen.count(it => it.course is :whole)} {counts[1..].join(" ")}"
+}
+
+fn plain_group(departure: Str, chosen: [Played]) -> List<Text> {
+  members = chosen.filter(it => it.outcome is :hung | :reset and it.course.departure == departure)
+  boards = members.group_by(it => it.board).values().sorted_by(own => (-own.size, own[0].board[..]))
+  see = listed(boards.map(own => "{own[0].board}#{own[own.size - 1].number}"))
+  var lines: List<Text> = [
+    "boots={members.size} boards={boards.size} after-gap=0 see={see} {departure}",
+  ]
+
+  ends = members.group_by(it => ("{it.course.last_code}", "{it.outcome.name}"))
+  for (minus, code, outcome) in ends.map((end, alike) => (-alike.size, end.0, end.1)).sorted() {
+    lines.push("end boots={-minus} {outcome} after {code}")
+  }
+
+  var ranked = List<(F64, Int, Text)>()
+  for board, own in chosen.group_by(it => it.board) {
+    numbers = members.filter(it => it.board == board).reversed().map(it => "{it.number}")
+    of = own.count(it => it.outcome is :succeeded | :hung | :reset)
+    if of == 0 { continue }
+    rate = F64(100 * numbers.size) / F64(of)
+    rest = "unknown={own.count(it => it.outcome is :unknown)} see={listed(numbers)}"
+    ranked.push(
+      (-rate, -of, "board {board} boots={numbers.size} of={of} rate={rate.to_fixed(2)}% {rest}")
+    )
+  }
+
+  lines + ranked.sorted_by(it => it).map(it => it.2)
+}
+
+fn listed(items: [Text]) -> Text {
+  if items.is_empty() { "-" } else { items.first_items(5).join(",") }
+}
+
+fn plain_loops(played: [Played], chosen: [Played]) -> List<Text> {
+  var lines = List<Text>()
+  for board, own in played.group_by(it => it.board) {
+    for run in own.split_where(it => it.outcome is not :reset) {
+      if run.size >= 3 and run.any(it => chosen.has(it)) {
+        lines.push("{board}#{run[0].number} undeclared resets={run.size} last at 30")
+      }
+    }
+  }
+
+  lines
+}
+
+fn ask_lines(command: Str) -> List<Text> {
+  lines = ask(command).lines().map(line => "{line}")
+  expect lines[0] == "OK {lines.size - 1}"
+  lines[1..]
+}
+
+fn check_window(options: Str, played: [Played], chosen: [Played]) {
+  expect ask_lines("FIRMWARES {options}")
+    == chosen.group_by(it => it.firmware).map((name, own) => plain_firmware(name, own)).sorted()
+
+  on_v1 = chosen.filter(it => it.firmware == "v1")
+  expect ask_lines("LOOPS v1 {options}").sorted() == plain_loops(played, on_v1).sorted()
+
+  var groups = List<Text>()
+  failed = played.filter(it => it.firmware == "v1" and it.outcome is :hung | :reset)
+  for departure, alike in failed.group_by(it => "{it.course.departure}") {
+    lines = plain_group(departure, on_v1)
+    expect ask_lines("GROUP {alike[0].board} {alike[0].number} {options}") == lines
+    if not lines[0].starts_with("boots=0 ") { groups.push(lines[0]) }
+  }
+
+  expect ask_lines("FAILURES v1 {options}").sorted() == groups.sorted()
+}
+
+test "the reports on any window agree with plain versions" (trial: Trial) {
+  played = boots_of(trial)
+  with_rack(rack => {
+    origin = quiet_time()
+    var hour = 0
+    for boot in played {
+      scenarios.move_clock(1h * (boot.hour - hour))
+      hour = boot.hour
+      rack.play(boot.board, [boot.course.codes], boot.firmware)
+    }
+
+    check_window("", played, played)
+    check_window("until={origin + 1h}", played, played.filter(it => it.hour == 0))
+    check_window("since={origin + 1h}", played, played.filter(it => it.hour > 0))
+    check_window(
+      "until={origin + 2h} since={origin + 1h}",
+      played,
+      played.filter(it => it.hour == 1),
+    )
+  })
+}
+
+test "a boot that began just on a bound is counted after it, and not before" {
+  with_rack(rack => {
+    rack.play("a", [skip])
+    rack.play("a", [normal])
+    split = began("a", 2)
+    expect ask("FIRMWARES until={split}")
+      .ends_with("succeeded=0 learned=0 hung=1 reset=0 unknown=0")
+    expect ask("FIRMWARES since={split}")
+      .ends_with("succeeded=1 learned=1 hung=0 reset=0 unknown=0")
+    expect ask("GROUP a 1 until={split}").ends_with("boots=1 of=1 rate=100.00% unknown=0 see=1")
+    expect ask("GROUP a 1 since={split}").ends_with("boots=0 of=1 rate=0.00% unknown=0 see=-")
+
+    sliver = "since=2020-01-01T00:00:00.000000001Z until=2020-01-01T00:00:00.000000002Z"
+    expect ask("FIRMWARES {sliver}") == "OK 0"
+    expect ask("GROUP a 1 {sliver}") == "OK 1\nboots=0 boards=0 after-gap=0 see=- skipped 20"
   })
 }
 
