@@ -571,7 +571,7 @@ table Course | codes: Str            | outcome: Outcome | departure: Str  | last
 
 type Few = Int where 0 <= it <= 2
 
-// So that loops are common, most boots are on v1, and a course that's none is cut off.
+// So that loops are common, most boots are on v1, and a course that's none is cut off twice.
 data Plan { board: Bool, firmware: Few, hour: Few, course: Course? }
 type Trial = List<Plan> where it.size <= 14
 
@@ -589,7 +589,8 @@ fn boots_of(trial: [Plan]) -> List<Played> {
   var played = List<Played>()
   first = Plan { board: true, firmware: 0, hour: 0, course: :whole }
   lessons: List<Plan> = [first, Plan { ..first, firmware: 2 }]
-  for plan in lessons + trial {
+  plans = trial.flat_map(plan => List.filled(if plan.course is none { 2 } else { 1 }, plan))
+  for plan in lessons + plans {
     board = if plan.board { "a" } else { "b" }
     firmware = if plan.firmware < 2 { "v1" } else { "v2" }
     if edit played.last_where(it => it.board == board) is some(last) and last.outcome is :booting {
