@@ -93,6 +93,14 @@ def check_limits(collector):
         collector.send(f"BCC1 long {'v' * 64} 2 {270 * n}" + " 01@1" * 270)
     assert collector.catch_up(unsaved=0)["dropped"] == 0
     collector.expect(f"LOOPS {'v' * 64}", ["long#12 undeclared resets=404999 last at 01"])
+    since = "since=" + collector.ask("BOOTS long")[1].split("began=")[1]
+    collector.expect(f"LOOPS {'v' * 64} {since}", ["long#12 undeclared resets=404999 last at 01"])
+    collector.expect("GROUP long 12", [
+        "boots=404999 boards=1 after-gap=1 see=long#405010 reset after 01",
+        "end boots=404999 reset after 01",
+        "board long boots=404999 of=404999 rate=100.00% unknown=0"
+        " see=405010,405009,405008,405007,405006",
+    ])
 
     earlier_boards = BOARDS + HOLDING_BOARDS + TEACHING_BOARDS + 1
     collector.send("x" * 9000)
@@ -102,6 +110,7 @@ def check_limits(collector):
     assert (counts["malformed"], counts["dropped"]) == (1, earlier_boards), counts
     assert len(collector.ask("BOARDS")) == 10_000
     assert collector.ask("FAILURES v3")[0].startswith(f"boots={10_000 - earlier_boards} ")
+    assert len(collector.ask(f"GROUP {0:064} 1 {since}")) == 2 + 10_000 - earlier_boards
     collector.expect("SLOWER v2", [])
 
 

@@ -1,4 +1,5 @@
 """The built collector, and an adapter that sends to it."""
+import datetime
 import os
 import random
 import socket
@@ -6,6 +7,11 @@ import subprocess
 import time
 
 ADDRESS = ("127.0.0.1", int(os.environ["PORT"]))
+TAIWAN = datetime.timezone(datetime.timedelta(hours=8))
+
+
+def now():
+    return datetime.datetime.now(TAIWAN).isoformat()
 
 
 class Collector:
