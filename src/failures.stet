@@ -19,12 +19,22 @@ fn Share.add(edit self, number: Int) {
 
 pub data End { outcome: Outcome, last_code: Code }
 
-pub data Group {
-  departure: Departure,
-  boots: Int = 0,
-  after_gap: Int = 0,
-  ends: Map<End, Int> = Map(),  // How many of its boots ended in each way.
-  boards: Map<Name, Share> = Map(),
+pub type Group {
+  pub readonly departure: Departure,
+  pub readonly boots: Int = 0,
+  pub readonly after_gap: Int = 0,
+  pub readonly ends: Map<End, Size> = Map(),  // How many of its boots ended in each way.
+  pub readonly boards: Map<Name, Share> = Map(),
+}
+  claim @boots == @ends.values().sum()
+  claim @boots == @boards.values().sum(share => share.boots)
+
+fn Group.add(edit self, board: Name, boot: Boot, is_after_gap: Bool) {
+  last_code = boot.codes().last() else panic("a boot with a departure has a checkpoint")
+  @boots += 1
+  if is_after_gap { @after_gap += 1 }
+  @ends.get_or_insert(End { outcome: boot.outcome, last_code }, 0) += 1
+  @boards.get_or_insert(board, Share {}).add(boot.number)
 }
 
 pub type Failures {
@@ -66,12 +76,7 @@ pub fn Failures.add(edit self, board: Name, boot: Boot) {
 
   if not @window.has(boot.began) { return }
   Finding { departure, is_after_gap } = @judge(boot) else return
-  edit group = @groups.get_or_insert(departure, Group { departure })
-  group.boots += 1
-  if is_after_gap { group.after_gap += 1 }
-  last_code = boot.codes().last() else panic("a boot with a departure has a checkpoint")
-  group.ends.increment(End { outcome: boot.outcome, last_code })
-  group.boards.get_or_insert(board, Share {}).add(boot.number)
+  @groups.get_or_insert(departure, Group { departure }).add(board, boot, is_after_gap)
 }
 
 pub fn Failures.largest_first(self) -> List<Group> {
@@ -81,6 +86,8 @@ pub fn Failures.largest_first(self) -> List<Group> {
 }
 
 pub fn Failures.group(self, departure: Departure) -> Group {
+  claim result.departure == departure
+
   @groups.get(departure) else Group { departure }
 }
 

@@ -61,6 +61,39 @@ fn Loops.end_run(edit self) {
   @is_run_in_window = false
 }
 
+// These three show that, given the same boots, a window only leaves loops out. Those that it lists
+// are just as they'd be without it.
+pub proof fn a_window_begins_as_a_part(good_boots: List<Size>, window: Window) {
+  claim Loops(good_boots, window).is_part_of(Loops(good_boots))
+}
+
+pub fn a_window_stays_a_part(
+  take part: Loops,
+  take all: Loops,
+  board: Name,
+  boot: Boot,
+) -> ProofOnly<Bool> {
+  proved require part.is_part_of(all)
+  claim result
+
+  part.add(board, boot)
+  all.add(board, boot)
+  proof_only(part.is_part_of(all))
+}
+
+pub proof fn a_window_changes_no_loop(part: Loops, all: Loops) {
+  require part.is_part_of(all)
+  claim every found in part.longest_first() { all.longest_first().has(found) }
+}
+
+spec fn Loops.is_part_of(self, all: Loops) -> Bool {
+  all.window == (Window {})
+    and all.is_run_in_window == (all.run is not none)
+    and @usual_restarts == all.usual_restarts
+    and @run == all.run
+    and every found in @found { all.found.has(found) }
+}
+
 // `counts[n]` is how many times n occurs.
 fn lower_median(counts: [Size]) -> Int {
   // Fewer than half are below it, and at least half aren't above it.

@@ -5,9 +5,20 @@ import time { Timestamp }
 pub data Window { since: Moment? = none, until: Moment? = none }
 
 pub fn Window.has(self, began: Moment) -> Bool {
+  claim result == ((@since else began) <= began and if @until is some(until) { began < until })
+
   if @since is some(since) and began < since { return false }
   if @until is some(until) and began >= until { return false }
   true
+}
+
+// Whatever is in two windows that meet, taken together, is in exactly one of them.
+pub proof fn windows_that_meet_share_nothing(both: Window, split: Moment, began: Moment) {
+  require both.has(split)
+
+  spec in_first = Window { ..both, until: split }.has(began)
+  spec in_second = Window { ..both, since: split }.has(began)
+  claim both.has(began) == (in_first or in_second) and not (in_first and in_second)
 }
 
 // Reads `since=TIME` and `until=TIME`, in either order. Either or both may be missing.
@@ -39,6 +50,9 @@ fn parse_time(text: Str) -> Timestamp? {
 
 // A boot begins on a whole microsecond, so only rounding up keeps it on the same side of a bound.
 fn round_up(bound: Timestamp) -> Moment {
+  spec exact = bound.to_parts().0 * 1_000_000_000 + bound.to_parts().1
+  claim every began: Moment { (began < result) == (began.micros() * 1000 < exact) }
+
   (_, nanos) = bound.to_parts()
   if nanos % 1000 == 0 { bound.moment() } else { bound.moment() + 1us }
 }
