@@ -52,17 +52,18 @@ None. The owner has settled these, and README.md gives the limits that follow:
   restarts than is usual. That's the median over the firmware's complete, successful boots, the lower
   of the middle two if their count is even, and 0 if there are none.
 - A loop isn't a departure. One that succeeded is still learned from, and stays out of FAILURES.
-- A loop is in a window if any of its boots is. An undeclared loop's boots are those that reset, and
-  not the one after them. Of two loops of equal length, one that succeeded comes first.
-- A window only chooses the boots to report. What's normal comes from all the firmware's good boots.
-- A boot is in a window if `since` <= `began` < `until`. `began` is the collector's clock as it saves
-  the boot's first checkpoint, which is up to a second after that came, or about three after a gap.
+- An undeclared loop's boots are those that reset, so the one after them doesn't put it in a window.
+- Of two loops of equal length, one that succeeded comes first.
+- A boot's `began` is the collector's clock as it saves the boot's first checkpoint. That's about a
+  second after the checkpoint came at most, or three after a gap, unless saving has fallen behind.
 - A window's time is read to the nanosecond, and has to fall in the years 0 to 9999 in UTC. Its offset
   is `Z` or like `+08:00`, and not `+08` or `+0800`. A bad window is refused before anything is looked up.
 - Given a window, FIRMWARES lists a firmware whose only boot in it is still booting, with zero counts.
-- In FAILURES, `see=` names the five boards with the most boots in the group, and then goes by name.
-  Groups of equal size go by their first boots in the window: ended before open, then by board and number.
-- A board's rate in GROUP is over its succeeded, hung and reset boots on that firmware, in the window.
+- In a group's `see=`, boards with equally many boots go by name. Groups of equal size go by their
+  first boots in the window: ended before open, and then by board and number.
+- GROUP's `end` lines go by size, then by the lower code, then hung before reset. Its boards go by the
+  highest rate before rounding, then the larger `of`, then name. One whose `of` is 0 has no line, even
+  if it has unknown boots.
 - A stage lasts from its code to the next. Its repeats are added up between declared restarts, and the
   longest total counts. It's slower on a board if its median is up by both 20% and 10 ms, between two
   samples of 5 to 20 of that board's complete, successful boots.

@@ -2,8 +2,8 @@
 
 Collects boot checkpoints from boards' adapters over UDP, and divides them into boots. From each
 firmware's successful boots it learns which codes are required, which precede others and which may
-repeat. Engineers connect over TCP to read failures grouped by their first departure, reset loops,
-and stages that have become slower.
+repeat. Engineers connect over TCP to read failures grouped by their first departure, the boards that
+they came from, reset loops, and stages that have become slower.
 
 ## Running it
     stet build
@@ -16,7 +16,8 @@ night of 200 boards, each booting 720 times through 150 codes, takes about 400 M
 
 The first start on data from before later passes were learned reads the saved boots before it listens.
 That takes a few seconds for 15,000. Copy the data folder first if you may want to go back, since the
-earlier version can't open it afterward.
+earlier version can't open it afterward. Data from before windows is also indexed again on its first
+start, which takes 2 to 5 seconds for 150,000 boots. Datagrams that come meanwhile are lost.
 
 To try it, send one good boot and one that hangs, from bash:
 
@@ -51,12 +52,13 @@ A command is one line. The reply is `OK n` and then n lines, or `ERR` and one of
 
 | Command | Reply |
 |-|-|
-| `FAILURES firmware` | Failed boots by first departure, largest group first, with examples as `board#boot` |
-| `LOOPS firmware` | Reset loops, longest first, including those that ended in success |
+| `FAILURES firmware [window]` | Failed boots by first departure, largest group first. `see` has the five boards with the most, each as `board#boot` with its latest |
+| `GROUP board number [window]` | That hung or reset boot's group, how its boots ended, and each board's rate |
+| `LOOPS firmware [window]` | Reset loops, longest first, including those that ended in success |
 | `SLOWER firmware [baseline]` | Stages that are slower than they first were, or than on the baseline firmware |
 | `MODEL firmware` | Each code that's been learned from whole boots, and whether it's required and may repeat |
 | `ORDER firmware code` | The codes that it follows and precedes |
-| `FIRMWARES` | How each firmware's boots ended, and how many were learned from |
+| `FIRMWARES [window]` | How each firmware's boots ended, and how many were learned from |
 | `BOARDS` | What each board is doing, its gaps, its stale datagrams, and how long its adapter has been silent |
 | `BOOTS board [number]` | A board's latest 100 boots, or the 100 up to that number |
 | `BOOT board number` | One boot's checkpoints |
@@ -71,6 +73,25 @@ the boot's end. It may rightly differ from the first pass, so it's also judged b
 good boots. That can give `skipped X after a restart` or `reached X before Y after a restart`.
 [NOTES.md](NOTES.md) has the finer rules.
 
+A *window* is `since=TIME`, `until=TIME` or both, where TIME is RFC 3339 with its offset. It has the
+boots whose `began`, as `BOOTS` prints it, is at or after `since` and before `until`. What's normal still
+comes from all the firmware's good boots. `LOOPS` lists a loop whole if any of its boots is in the
+window, and `FIRMWARES` leaves out a firmware that has no boot in it.
+
+To see whether one board is to blame, open a group by any of its boots, even one outside the window:
+
+    GROUP b 4 since=2027-01-07T18:00:00+08:00
+    OK 6
+    boots=4 boards=2 after-gap=0 see=b#4,a#3 skipped 20 (memory training)
+    end boots=3 hung after 30 (PCIe scan)
+    end boots=1 hung after 40 (USB init)
+    board b boots=3 of=5 rate=60.00% unknown=0 see=4,3,2
+    board a boots=1 of=3 rate=33.33% unknown=0 see=3
+    board c boots=0 of=1 rate=0.00% unknown=0 see=-
+
+A board's `boots` are those in the group, and `see` has the latest five. `of` is all its succeeded, hung
+and reset boots on that firmware, and leaves out its `unknown` ones. All are counted within the window.
+
 ## Limits
 - A declared restart that outlasts `--hang-after` is called a hang, so raise that if restarts are slow.
   One that brings new firmware also ends the boot. The next boot begins with a gap, and isn't learned from.
@@ -79,6 +100,10 @@ good boots. That can give `skipped X after a restart` or `reached X before Y aft
 - A board's first boot is taken as whole, even if its adapter was plugged in during a declared restart.
 - Past about 1,000 different codes, a skip may show as a plain hang. Nothing is learned from a boot of
   over 4,096 steps.
+- With ten nights of 15,000 boots saved and 5% failing, a report on one night takes about 0.1 s. But
+  `FAILURES`, `GROUP` and `LOOPS` read all of the firmware's unsuccessful boots, whatever the window, and
+  `LOOPS` its successful loops too, so they slow down as those build up. Given a window, `FIRMWARES`
+  takes 3 s at the limit of 100,000 firmwares.
 
 Late datagrams can change a boot, and hide a hang, in three cases:
 - Two new sessions are taken in the order first heard. If that's wrong, the live one's next minute
@@ -129,16 +154,22 @@ These are proved of the functions that parse, sequence, divide and judge:
 - No boot that the model has learned from did what a failure is blamed for, and a boot hasn't departed
   as a whole for as long as it does just as one of them did. For a departure after a restart, the same
   goes for a later pass and the later passes that have been learned from.
-- A boot is counted in the group of that departure and no other, even if the finding was remembered
-  from another boot.
+- A failed boot in the window is counted in the group of that departure and no other, even if the
+  finding was remembered from another boot. One outside it isn't counted, and the window has no say in
+  the departure. A boot in either of two windows that meet is in just one, and none falls between them.
+- A group's counts by ending add up to its boots, as do its counts by board. No rate is over 100%, and
+  each is rounded to the nearest hundredth, with halves up. Counting `of` and `unknown` is only tested.
+- Given the same boots, each loop that a window lists is just as it would be with no window. Which
+  loops it lists is only tested.
 - The usual number of restarts is the lower median of the counts that it's given. Counting the boots,
   and listing the loops, is only tested.
 
 That an ended boot never changes is checked on every save.
 
 The rest is only tested. That includes:
-- The wiring: that the sequencer's events all reach the divider, and that `FAILURES` reads the right
-  model and boots, and words its lines rightly.
+- The wiring: that the sequencer's events all reach the divider, and that `FAILURES` and `GROUP` read
+  the right model and boots, and word and order their lines rightly.
+- Reading a window's options, and what `FIRMWARES` counts.
 - That a whole stream gives the same boots when its datagrams are repeated or up to 2 seconds late.
   Limits, above, has the cases where it may not.
 - Which sessions count as ended, and whether a boot is found to have succeeded, hung or reset.
