@@ -1,7 +1,11 @@
 # Notes
 
 ## Open questions
-None. The owner has settled these, and README.md gives the limits that follow:
+Should a baseline override rule 4? Say that v1 requires 20, and v2 has booted once without it. By v1's
+boots alone, v2's hung `01 10 30` is `skipped 20`, which blames what a good boot of v2 did. The ticket
+on baselines doesn't name rule 4, so the rule stands, and `FAILURES v2 baseline=v1` says `hung after 30`.
+
+The owner has settled these, and README.md gives the limits that follow:
 - A declaration lapses at the hang limit, or with new firmware, despite rule 3. A lab with slow
   restarts raises `--hang-after`.
 - README.md's wire format is ours. Sessions needn't count upward, and go in the order first heard.
@@ -10,6 +14,7 @@ None. The owner has settled these, and README.md gives the limits that follow:
 - Quiet straight after a gap isn't a hang. The lab lists the OS's codes as `ignore`.
 - A board's first boot is taken as whole. The size limits stay.
 - A firmware's only good boot sets its usual restarts, and loops of equal length keep their order.
+- The choices below about windows stand, as does the time that FIRMWARES takes at 100,000 firmwares.
 
 ## Rules that must always hold
 1. An ordering is learned only if every complete, successful boot of that firmware obeys it. The
@@ -25,6 +30,8 @@ None. The owner has settled these, and README.md gives the limits that follow:
 8. A window never changes a boot's departure or a loop's length.
 9. Two windows that meet count each failed boot in them exactly once.
 10. A group's `end` lines add up to its `boots`, as do its `board` lines, and no rate exceeds 100%.
+11. A baseline only regroups failures. Each failed boot in the window is still counted exactly once.
+12. Asking with a baseline changes nothing that's saved, and no later answer.
 
 ## Other rules
 - A boot is complete if it has no gap. One that may be the second half of a declared restart begins
@@ -48,6 +55,11 @@ None. The owner has settled these, and README.md gives the limits that follow:
 - If the whole boot and its pass both depart at one checkpoint, the whole boot's departure stands.
 - A code repeats if it comes twice with no declared restart or gap in between.
 - Failures are judged by the model as it is when they're asked for. One good boot is enough for a model.
+- With a baseline, rule 4 covers the good boots of both firmwares. The firmware's own add no requirement
+  or ordering, but a code that one of them had is familiar, one that it lacked is optional, one that it
+  repeated may repeat, and an ordering that it broke doesn't hold. Later passes go the same way. If the
+  firmware's own model is full, only the orderings that both models hold are kept.
+- A baseline's name is all that follows the first `=`. A bad one is refused before anything is looked up.
 - A reset loop is 3 or more undeclared resets in a row, or any boot with at least 3 more declared
   restarts than is usual. That's the median over the firmware's complete, successful boots, the lower
   of the middle two if their count is even, and 0 if there are none.
