@@ -44,6 +44,37 @@ test "each later pass is judged by itself, but a gap anywhere rules out a skip" 
   expect judge("01 10 gap 2F restart 01 20") == after_gap(:hung_after(0x20))
 }
 
+fn blame(script: Str, baseline: Str, own: [Text]) -> Departure? {
+  models = both_trained([baseline]).loosened_by(both_trained(own))
+  first_departure(models, boot(script, :hung))?.departure
+}
+
+test "a baseline blames nothing that one of the firmware's own good boots did" {
+  cases: List<(Text, Departure)> = [
+    ("01 10 77 20 30", :unfamiliar(0x77)),
+    ("01 10 10 20 30", :repeated(0x10)),
+    ("01 10 30", :skipped(0x20)),
+    ("01 20 10 30", :out_of_order(0x20, 0x10)),
+    ("01 10 20 30 2F restart 01 20 30", :after_restart(:skipped(0x10))),
+    ("01 10 20 30 2F restart 01 20 10 30", :after_restart(:out_of_order(0x20, 0x10))),
+  ]
+  baseline = "01 10 20 30 2F restart 01 10 20 30 A0"
+  for (script, departure) in cases {
+    expect blame(script, baseline, own: []) == departure
+    expect blame(script, baseline, own: [baseline]) == departure
+    expect blame(script, baseline, own: [baseline, "{script} A0"]) == :hung_after(0x30)
+  }
+}
+
+test "a baseline still blames a later step that no good boot took" {
+  expect blame("01 77 20 40", "01 10 20 30 40 A0", own: ["01 77 20 30 40 A0"]) == :skipped(0x30)
+}
+
+test "a firmware's own good boots add no requirement or ordering to a baseline" {
+  failed = each("01 30", "01 20 10 30", "01 10 20 2F restart 01 30")
+  expect blame(failed, "01 30 A0", own: ["01 10 20 2F restart 01 10 30 A0"]) == :hung_after(0x30)
+}
+
 expect judge("01 77", each(:booting, :succeeded, :unknown)) is none
 expect first_departure(both_trained([]), boot("01 10 10", :hung)) == exactly(:hung_after(0x10))
 

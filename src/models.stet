@@ -103,6 +103,21 @@ fn Model.learn_steps(edit self, steps: [Step]) {
   @order.observe(codes)
 }
 
+// A baseline's models, without whatever a good boot of the firmware being judged has broken. The
+// firmware's own models add no requirement or ordering.
+pub fn Models.loosened_by(self, own: Models) -> Models {
+  Models { whole: @whole.loosened_by(own.whole), later: @later.loosened_by(own.later) }
+}
+
+fn Model.loosened_by(self, own: Model) -> Model {
+  Model {
+    known: @known.union(own.known),
+    required: @required.filter(code => own.known.is_empty() or own.required.has(code)),
+    repeating: @repeating.union(own.repeating),
+    order: @order.loosened_by(own.order),
+  }
+}
+
 fn repeated_codes(steps: [Step]) -> Set<Code> {
   claim every code: Code { result.has(code) == repeats(steps, code) }
 

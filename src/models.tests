@@ -56,6 +56,14 @@ test "a full model still unlearns, and never learns an ordering that an earlier 
   expect not order.holds(1, 2) and not order.holds(2, 1) and not order.holds(1099, 1098)
 }
 
+test "a baseline keeps no ordering that a full model's boots broke without its knowing" {
+  var baseline = Orderings(), own = Orderings()
+  baseline.observe([1, 2, 1099, 1098])
+  own.observe(List.filled_by(1100, i => u16(i)))
+  order = baseline.loosened_by(own)
+  expect order.holds(1, 2) and not order.holds(1099, 1098) and not order.holds(2, 3)
+}
+
 type Few = u16 where 2 <= it <= 6
 
 test "the model is just what all the boots agree on" (first: List<Few>, rest: List<List<Few>>) {

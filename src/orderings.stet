@@ -76,3 +76,13 @@ fn Orderings.observe_arrival(edit self, reached: [Code], code: Code) {
     if not @is_full() or @seen.has((code, earlier)) { @seen.add((earlier, code)) }
   }
 }
+
+// The orderings that hold here, apart from those that one of the other's boots may have broken.
+pub fn Orderings.loosened_by(self, other: Orderings) -> Orderings {
+  kept = @seen.filter(((a, b)) => @holds(a, b) and not other.may_have_broken(a, b))
+  Orderings { seen: kept }
+}
+
+fn Orderings.may_have_broken(self, first: Code, second: Code) -> Bool {
+  if @is_full() { not @holds(first, second) } else { @seen.has((second, first)) }
+}
