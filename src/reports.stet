@@ -126,9 +126,14 @@ pub fn orderings_of(firmware: Name, code: Code) -> List<Text> {
 }
 
 // Failures are judged now and not as they happen, so that they gain from all that's been learned.
-pub fn failure_groups(firmware: Name, window: Window, codes: Catalog) -> List<Text> {
+pub fn failure_groups(
+  firmware: Name,
+  baseline: Name?,
+  window: Window,
+  codes: Catalog,
+) -> List<Text> {
   snapshot = database.state()
-  var found = Failures(read_both_models(snapshot, firmware), window)
+  var found = Failures(models_to_judge_by(snapshot, firmware, baseline), window)
   visit_unsuccessful(snapshot, firmware, (board, boot) => found.add(board, boot))
 
   found.largest_first().map(group => group_line(group, codes))
@@ -142,11 +147,17 @@ fn group_line(group: Group, codes: Catalog) -> Text {
 }
 
 // Opens the group that has this boot's firmware and departure.
-pub fn open_group(board: Name, number: Int, window: Window, codes: Catalog) -> List<Text> {
+pub fn open_group(
+  board: Name,
+  number: Int,
+  baseline: Name?,
+  window: Window,
+  codes: Catalog,
+) -> List<Text> {
   snapshot = database.state()
   example = find_boot(snapshot, board, number)
   firmware = example.firmware
-  var found = Failures(read_both_models(snapshot, firmware), window)
+  var found = Failures(models_to_judge_by(snapshot, firmware, baseline), window)
   departure = found.judge(example)?.departure else fail NotFound {}
 
   var unknown = Map<Name, Int>()
@@ -257,6 +268,14 @@ fn read_model(snapshot: Frozen<State>, firmware: Name) -> Model {
 
 fn read_both_models(snapshot: Frozen<State>, firmware: Name) -> Models {
   store.read_state(snapshot, state => state.both_models(firmware)) else fail NotFound {}
+}
+
+fn models_to_judge_by(snapshot: Frozen<State>, firmware: Name, baseline: Name?) -> Models {
+  own = read_both_models(snapshot, firmware)
+  name = baseline else return own
+  normal = read_both_models(snapshot, name)
+  if normal.whole.known.is_empty() { fail NotFound {} }  // It has no complete, successful boot.
+  normal.loosened_by(own)
 }
 
 // Visits the boots that ended without success, and then the open ones.

@@ -47,10 +47,14 @@ fn run_command(words: [Str], codes: Catalog) -> List<Text> {
     ["FIRMWARES", ..] => reports.firmwares(parse_window(words[1..]))
     ["MODEL", firmware] => reports.model_codes(parse_name(firmware), codes)
     ["ORDER", firmware, code] => reports.orderings_of(parse_name(firmware), parse_code(code))
-    ["FAILURES", firmware, ..] =>
-      reports.failure_groups(parse_name(firmware), parse_window(words[2..]), codes)
-    ["GROUP", board, number, ..] =>
-      reports.open_group(parse_name(board), parse_number(number), parse_window(words[3..]), codes)
+    ["FAILURES", firmware, ..] => {
+      (baseline, window) = parse_baseline_and_window(words[2..])
+      reports.failure_groups(parse_name(firmware), baseline, window, codes)
+    }
+    ["GROUP", board, number, ..] => {
+      (baseline, window) = parse_baseline_and_window(words[3..])
+      reports.open_group(parse_name(board), parse_number(number), baseline, window, codes)
+    }
     ["LOOPS", firmware, ..] =>
       reports.reset_loops(parse_name(firmware), parse_window(words[2..]), codes)
     ["SLOWER", firmware] => reports.slower_stages(parse_name(firmware), parse_name(firmware), codes)
@@ -67,6 +71,19 @@ fn parse_code(word: Str) -> Code { terms.parse_code(word) else fail BadCommand {
 fn parse_number(word: Str) -> Int { word.parse_digits(10) else fail BadCommand {} }
 
 fn parse_window(words: [Str]) -> Window { windows.parse(words) else fail BadCommand {} }
+
+fn parse_baseline_and_window(words: [Str]) -> (Name?, Window) {
+  var baseline: Name? = none, bounds = List<Str>()
+  for word in words {
+    match word.strip_prefix("baseline=") {
+      none => bounds.push(word)
+      some(name) if baseline is none => baseline = parse_name(name)
+      some(_) => fail BadCommand {}
+    }
+  }
+
+  (baseline, parse_window(bounds))
+}
 
 pub fn send_goodbye(socket: net.Conn, reason: listener.EndReason) {
   match reason {
