@@ -678,6 +678,13 @@ fn check_window(options: Str, played: [Played], chosen: [Played]) {
   on_v1 = chosen.filter(it => it.firmware == "v1")
   expect ask_lines("LOOPS v1 {options}").sorted() == plain_loops(played, on_v1).sorted()
 
+  // Both firmwares have the same good boot, so a baseline has nothing to regroup.
+  for baseline in ["baseline=v2", "baseline=v1", ""] {
+    check_groups("{options} {baseline}", played, on_v1)
+  }
+}
+
+fn check_groups(options: Str, played: [Played], on_v1: [Played]) {
   var groups = List<Text>()
   failed = played.filter(it => it.firmware == "v1" and it.outcome is :hung | :reset)
   for departure, alike in failed.group_by(it => "{it.course.departure}") {
@@ -1010,5 +1017,28 @@ test "adapters and engineers can all act at once" {
     })
 
     expect ask("FIRMWARES") == "OK 1\nv1 succeeded=3 learned=3 hung=0 reset=3 unknown=0"
+  })
+}
+
+test "engineers who ask at once, with different baselines, each get their own answer" {
+  with_rack(rack => {
+    rack.play("a", [normal])
+    rack.play("a", ["01 10 20 A0"], "v0")
+    rack.play("b", [skip], "v2")
+    questions: List<(Text, Text)> = [
+      ("baseline=v1", "skipped 20"),
+      ("baseline=v0", "unfamiliar 30"),
+      ("", "hung after 30"),
+    ]
+
+    simulate(only: [], () => {
+      _ = tasks.map_index(questions.size, at => {
+        (option, departure) = questions[at]
+        udp_connect_to("c{at}", 8091)
+        _ = write_bytes("c{at}", "BCC1 c{at} v1 1 0 01@1 10@2 20@3 30@4 A0@5", 1s)
+        expect write_bytes("reader{at}", "FAILURES v2 {option}\n", 2s).bytes()
+          == "OK 1\nboots=1 boards=1 after-gap=0 see=b#1 {departure}\n"
+      })
+    })
   })
 }

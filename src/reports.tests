@@ -30,17 +30,22 @@ fn script_of(passes: [List<Code>], lost: Int? = none) -> Text {
   words.join(" ")
 }
 
-fn precedes(good: [List<Code>], a: Code, b: Code) -> Bool {
-  with_both = good.filter(run => a != b and run.has(a) and run.has(b))
-  with_both.size > 0 and with_both.all(run => run.first_where(code => code == a or code == b) == a)
+// Only the baseline's good runs can make a rule, but any of `all` can break one. Those include the
+// firmware's own.
+data Good { baseline: List<List<Code>>, all: List<List<Code>> }
+
+fn precedes(good: Good, a: Code, b: Code) -> Bool {
+  with_both = good.all.filter(run => a != b and run.has(a) and run.has(b))
+  with_both.any(run => good.baseline.has(run))
+    and with_both.all(run => run.first_where(code => code == a or code == b) == a)
 }
 
 // Judges step number `at` of a run of codes, which is a whole boot or a pass, by the good ones.
-fn plain_misplacement(good: [List<Code>], run: [Code], at: Int, has_gap: Bool) -> Text? {
+fn plain_misplacement(good: Good, run: [Code], at: Int, has_gap: Bool) -> Text? {
   code = run[at]
   if run[..at].has(code) { return none }
-  for needed in try good.first() {
-    is_missed = good.all(other => other.has(needed)) and not run[..at].has(needed)
+  for needed in try good.baseline.first() {
+    is_missed = good.all.all(other => other.has(needed)) and not run[..at].has(needed)
     if not is_missed or not precedes(good, needed, code) { continue }
     if not has_gap and not run.has(needed) { return "skipped {terms.code_text(needed)}" }
     return "reached {terms.code_text(code)} before {terms.code_text(needed)}"
@@ -50,9 +55,20 @@ fn plain_misplacement(good: [List<Code>], run: [Code], at: Int, has_gap: Bool) -
   "reached {terms.code_text(early)} before {terms.code_text(code)}"
 }
 
-fn plain_departure(good: [List<List<Code>>], failed: [List<Code>], lost: Int?) -> Text {
-  good_boots = good.map(passes => passes.flat_map(pass => pass))
-  good_later_passes = good.flat_map(passes => passes[1..])
+fn plain_departure(
+  baseline: List<List<List<Code>>>,
+  own: List<List<List<Code>>>,
+  failed: [List<Code>],
+  lost: Int?,
+) -> Text {
+  good = baseline + own
+  runs = good.map(passes => passes.flat_map(pass => pass))
+  good_boots = Good { baseline: runs[..baseline.size], all: runs }
+  good_later_passes = Good {
+    baseline: baseline.flat_map(passes => passes[1..]),
+    all: good.flat_map(passes => passes[1..]),
+  }
+
   whole = failed.flat_map(pass => pass)
   var number = -1, is_after_gap = false
   for pass_number, pass in failed {
@@ -65,7 +81,10 @@ fn plain_departure(good: [List<List<Code>>], failed: [List<Code>], lost: Int?) -
         continue
       }
 
-      if not good_boots.any(run => run.has(code)) { return "unfamiliar {terms.code_text(code)}" }
+      if not good_boots.all.any(run => run.has(code)) {
+        return "unfamiliar {terms.code_text(code)}"
+      }
+
       may_repeat = good.any(passes => passes.any(run => run.count(other => other == code) > 1))
       if unbroken.has(code) and not may_repeat { return "repeated {terms.code_text(code)}" }
       unbroken.push(code)
@@ -83,23 +102,56 @@ fn plain_departure(good: [List<List<Code>>], failed: [List<Code>], lost: Int?) -
   "hung after {terms.code_text(whole[whole.size - 1])}"
 }
 
-test "a failure is blamed on its earliest wrong step, in any pass and whatever is lost" (
-  first: Outline,
-  second: Outline?,
-  failed: Outline,
-) {
-  good: List<List<List<Code>>> = [first, second else first].map(outline => outline.passes(0xa0))
-  var found = Failures(both_trained(good.map(passes => script_of(passes))))
+fn models_of(good: [Outline]) -> Models {
+  both_trained(good.map(outline => script_of(outline.passes(0xa0))))
+}
+
+// Judges the failed boot whole, and with each of its checkpoints lost in turn.
+fn check_blame(models: Models, baseline: [Outline], own: [Outline], failed: Outline) {
+  var found = Failures(models)
   var expected = Map<Text, Int>()
 
+  baseline_boots = baseline.map(outline => outline.passes(0xa0))
+  own_boots = own.map(outline => outline.passes(0xa0))
   passes = failed.passes(0x04)
   losses: List<Int?> = List.filled_by(passes.sum(pass => pass.size), at => Size.of(at - 1))
   for lost in losses {
     found.add("b", boot(script_of(passes, lost), :hung))
-    expected.increment(plain_departure(good, passes, lost))
+    expected.increment(plain_departure(baseline_boots, own_boots, passes, lost))
   }
 
   codes = helpers.lab().catalog
   expect expected
     == Map.of(found.largest_first(), group => (departure_text(group.departure, codes), group.boots))
+}
+
+test "a failure is blamed on its earliest wrong step, in any pass and whatever is lost" (
+  first: Outline,
+  second: Outline?,
+  failed: Outline,
+) {
+  good = [first, second else first]
+  check_blame(models_of(good), baseline: good, own: [], failed)
+}
+
+type Outlines = List<Outline> where it.size <= 2
+
+test "a baseline blames the earliest step that's wrong by a rule that no good boot broke" (
+  first: Outline,
+  second: Outline?,
+  own: Outlines,
+  failed: Outline,
+) {
+  baseline = [first, second else first]
+  check_blame(models_of(baseline).loosened_by(models_of(own)), baseline, own, failed)
+}
+
+test "good boots that the baseline had too, or none at all, leave it to judge alone" (
+  first: Outline,
+  second: Outline,
+  failed: Outline,
+) {
+  baseline = [first, second]
+  models = models_of(baseline).loosened_by(models_of(baseline[..each(0, 1, 2)]))
+  check_blame(models, baseline, own: [], failed)
 }
