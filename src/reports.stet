@@ -1,4 +1,5 @@
 // The lines that each command replies with.
+import cores
 import error
 import tasks
 import server/store
@@ -275,7 +276,10 @@ fn models_to_judge_by(snapshot: Frozen<State>, firmware: Name, baseline: Name?) 
   name = baseline else return own
   normal = read_both_models(snapshot, name)
   if normal.whole.known.is_empty() { fail NotFound {} }  // It has no complete, successful boot.
-  normal.loosened_by(own)
+
+  // With the largest models, this would keep the socket waiting for over 100 ms.
+  cores.compute(() => normal.loosened_by(own))
+    else fail error.new(503, "not_run", "the report was canceled, or too many are waiting")
 }
 
 // Visits the boots that ended without success, and then the open ones.

@@ -101,6 +101,9 @@ def check_limits(collector):
         "board long boots=404999 of=404999 rate=100.00% unknown=0"
         " see=405010,405009,405008,405007,405006",
     ])
+    collector.expect(f"FAILURES {'v' * 64} baseline=v2", [
+        "boots=404999 boards=1 after-gap=1 see=long#405010 reset after 01",
+    ])
 
     earlier_boards = BOARDS + HOLDING_BOARDS + TEACHING_BOARDS + 1
     collector.send("x" * 9000)
@@ -111,6 +114,7 @@ def check_limits(collector):
     assert len(collector.ask("BOARDS")) == 10_000
     assert collector.ask("FAILURES v3")[0].startswith(f"boots={10_000 - earlier_boards} ")
     assert len(collector.ask(f"GROUP {0:064} 1 {since}")) == 2 + 10_000 - earlier_boards
+    collector.expect(f"GROUP {0:064} 1 baseline=v2", collector.ask(f"GROUP {0:064} 1"))
     collector.expect("SLOWER v2", [])
 
 

@@ -30,6 +30,7 @@ def check(collector):
     one = "boots=1 boards=1 after-gap=0"
     collector.expect("FAILURES case1", [f"{one} see=b1#2 skipped 15 after a restart"])
     collector.expect("FAILURES case3", [f"{one} see=b3#4 hung after 20", f"{one} see=b3#5 skipped 15"])
+    collector.expect("FAILURES case1 baseline=case3", [f"{one} see=b1#2 hung after 20"])
     collector.expect("FAILURES case6", [f"{one} see=b6#4 hung after 10"])
     collector.expect("LOOPS case6", [
         "b6#3 declared resets=20 last at A0",
