@@ -269,9 +269,10 @@ fn Progress.reach(edit self, code: Code, model: Model, steps: [Step], has_gap: B
   none
 }
 
-// Whatever a failed boot is blamed for, no boot that the model has learned from did it.
+// Whatever a failed boot is blamed for, no boot that obeys the model did it. That includes each
+// boot that it has learned from, and with a baseline, each that either firmware has learned from.
 pub proof fn no_good_boot_did_it(models: Models, good: [Step], failed: Boot, finding: Finding) {
-  require models.whole.allows_for(good), is_first_departure(models, failed, finding)
+  require models.whole.is_obeyed_by(good), is_first_departure(models, failed, finding)
   claim match finding.departure {
     :skipped(code) => reaches(good, code)
     :out_of_order(early, overtaken) => not reaches_before(codes_of(good), early, overtaken)
@@ -288,7 +289,7 @@ pub proof fn no_good_later_pass_did_it(
   failed: Boot,
   finding: Finding,
 ) {
-  require models.later.allows_for(pass), is_first_departure(models, failed, finding)
+  require models.later.is_obeyed_by(pass), is_first_departure(models, failed, finding)
   claim if finding.departure is :after_restart(within) {
     match within {
       :skipped(code) => reaches(pass, code)
@@ -306,7 +307,7 @@ pub proof fn following_a_good_boot_is_normal(
   at: Size,
   departure: Departure,
 ) {
-  require model.allows_for(good), begin_alike(steps, good, at + 1)
+  require model.is_obeyed_by(good), begin_alike(steps, good, at + 1)
   claim not departs_at(model, steps, at, departure)
   claim every has_gap: Bool { not is_misplaced(model, steps, has_gap, at, departure) }
 
@@ -334,8 +335,9 @@ pub proof fn following_a_good_pass_is_normal(
   at: Size,
   departure: Departure,
 ) {
-  require models.later.allows_for_later_passes(good)
   require good_restart < good.steps.size and good.steps[good_restart] is :restart
+  require models.later.allows_for_later_passes(good)
+    or models.later.is_obeyed_by(good.pass_after(good_restart))
   require restart < boot.steps.size and boot.steps[restart] is :restart
   require begin_alike(boot.pass_after(restart), good.pass_after(good_restart), at + 1)
   claim not departs_after_restart(models, boot, restart + 1 + at, departure)

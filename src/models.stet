@@ -39,6 +39,21 @@ pub spec fn Model.allows_for(self, steps: [Step]) -> Bool {
     }
 }
 
+// Whether a boot with these steps breaks none of the model's rules. Unlike `allows_for`, this says
+// nothing of what the model might go on to learn.
+pub spec fn Model.is_obeyed_by(self, steps: [Step]) -> Bool {
+  (every code in @required { reaches(steps, code) })
+    and (every code: Code {
+      if reaches(steps, code) { @known.has(code) }
+    })
+    and (every code: Code {
+      if repeats(steps, code) { @repeating.has(code) }
+    })
+    and every a: Code, b: Code {
+      if reaches_before(codes_of(steps), b, a) { not @order.holds(a, b) }
+    }
+}
+
 pub spec fn Model.allows_for_later_passes(self, boot: Boot) -> Bool {
   every at in 0..boot.steps.size {
     if boot.steps[at] is :restart and codes_of(boot.pass_after(at)).size > 0 {
@@ -49,6 +64,7 @@ pub spec fn Model.allows_for_later_passes(self, boot: Boot) -> Bool {
 
 pub proof fn a_learned_boot_obeys_the_model(model: Model, steps: [Step], a: Code, b: Code) {
   require model.allows_for(steps)
+  claim model.is_obeyed_by(steps)
   claim if model.order.holds(a, b) { not reaches_before(codes_of(steps), b, a) }
   claim if model.required.has(a) { reaches(steps, a) }
   claim if not model.repeating.has(a) { not repeats(steps, a) }
@@ -106,10 +122,32 @@ fn Model.learn_steps(edit self, steps: [Step]) {
 // A baseline's models, without whatever a good boot of the firmware being judged has broken. The
 // firmware's own models add no requirement or ordering.
 pub fn Models.loosened_by(self, own: Models) -> Models {
+  // Whatever either firmware has learned from breaks no rule that's left.
+  claim every steps: List<Step> {
+    if @whole.allows_for(steps) or own.whole.allows_for(steps) { result.whole.is_obeyed_by(steps) }
+  }
+
+  claim every pass: List<Step> {
+    if @later.allows_for(pass) or own.later.allows_for(pass) { result.later.is_obeyed_by(pass) }
+  }
+
   Models { whole: @whole.loosened_by(own.whole), later: @later.loosened_by(own.later) }
 }
 
 fn Model.loosened_by(self, own: Model) -> Model {
+  // A rule is left just if it's the baseline's, and the firmware's own model has nothing against
+  // it.
+  claim every code: Code {
+    is_optional = own.known.size > 0 and not own.required.has(code)
+    result.required.has(code) == (@required.has(code) and not is_optional)
+      and result.known.has(code) == (@known.has(code) or own.known.has(code))
+      and result.repeating.has(code) == (@repeating.has(code) or own.repeating.has(code))
+  }
+
+  claim every a: Code, b: Code {
+    result.order.holds(a, b) == (@order.holds(a, b) and not own.order.rules_out(a, b))
+  }
+
   Model {
     known: @known.union(own.known),
     required: @required.filter(code => own.known.is_empty() or own.required.has(code)),

@@ -79,6 +79,10 @@ fn Orderings.observe_arrival(edit self, reached: [Code], code: Code) {
 
 // The orderings that hold here, apart from those that one of the other's boots may have broken.
 pub fn Orderings.loosened_by(self, other: Orderings) -> Orderings {
+  claim every a: Code, b: Code {
+    result.holds(a, b) == (@holds(a, b) and not other.rules_out(a, b))
+  }
+
   kept = @seen.filter(((a, b)) => @holds(a, b) and not other.may_have_broken(a, b))
   Orderings { seen: kept }
 }

@@ -2,7 +2,9 @@
 import error
 import net
 import server/listener
+import server/saved_state
 import ./catalog { Catalog }
+import ./collector { Inbox }
 import ./reports
 import ./terms { Code, Name }
 import ./windows { Window }
@@ -38,6 +40,10 @@ pub fn handle_connection(edit connection: listener.Connection, codes: Catalog) {
 }
 
 fn run_command(words: [Str], codes: Catalog) -> List<Text> {
+  // No command changes what's saved, or what's waiting to be.
+  claim never uses saved_state.Store except [saved_state.Database.state]
+  claim never uses Inbox except [Inbox.counts]
+
   match words {
     ["STATUS"] => reports.status()
     ["BOARDS"] => reports.boards()
