@@ -52,8 +52,8 @@ A command is one line. The reply is `OK n` and then n lines, or `ERR` and one of
 
 | Command | Reply |
 |-|-|
-| `FAILURES firmware [window]` | Failed boots by first departure, largest group first. `see` has the five boards with the most, each as `board#boot` with its latest |
-| `GROUP board number [window]` | That hung or reset boot's group, how its boots ended, and each board's rate |
+| `FAILURES firmware [baseline=FIRMWARE] [window]` | Failed boots by first departure, largest group first. `see` has the five boards with the most, each as `board#boot` with its latest |
+| `GROUP board number [baseline=FIRMWARE] [window]` | That hung or reset boot's group, how its boots ended, and each board's rate |
 | `LOOPS firmware [window]` | Reset loops, longest first, including those that ended in success |
 | `SLOWER firmware [baseline]` | Stages that are slower than they first were, or than on the baseline firmware |
 | `MODEL firmware` | Each code that's been learned from whole boots, and whether it's required and may repeat |
@@ -75,8 +75,8 @@ good boots. That can give `skipped X after a restart` or `reached X before Y aft
 
 A *window* is `since=TIME`, `until=TIME` or both, where TIME is RFC 3339 with its offset. It has the
 boots whose `began`, as `BOOTS` prints it, is at or after `since` and before `until`. What's normal still
-comes from all the firmware's good boots. `LOOPS` lists a loop whole if any of its boots is in the
-window, and `FIRMWARES` leaves out a firmware that has no boot in it.
+comes from all the firmware's good boots, or the baseline's. `LOOPS` lists a loop whole if any of its
+boots is in the window, and `FIRMWARES` leaves out a firmware that has no boot in it.
 
 To see whether one board is to blame, open a group by any of its boots, even one outside the window:
 
@@ -92,6 +92,19 @@ To see whether one board is to blame, open a group by any of its boots, even one
 A board's `boots` are those in the group, and `see` has the latest five. `of` is all its succeeded, hung
 and reset boots on that firmware, and leaves out its `unknown` ones. All are counted within the window.
 
+A new firmware has few good boots, or none. Give `baseline=FIRMWARE`, in any order with `since` and
+`until`, to judge its failures by another firmware's complete, successful boots, whatever the window:
+
+    FAILURES v2 baseline=v1
+    OK 1
+    boots=3 boards=2 after-gap=0 see=b#2,c#1 skipped 20 (memory training)
+
+Only v2's boots are counted. Give `GROUP` the same options to open that group, as in
+`GROUP c 1 baseline=v1`. A baseline that's unknown, or has no complete, successful boot, is `not-found`.
+
+What one of v2's own complete, successful boots did is still never a departure. So once v2 has booted
+without 20, it's no longer said to skip 20, and a code that it has booted with isn't unfamiliar.
+
 ## Limits
 - A declared restart that outlasts `--hang-after` is called a hang, so raise that if restarts are slow.
   One that brings new firmware also ends the boot. The next boot begins with a gap, and isn't learned from.
@@ -103,7 +116,8 @@ and reset boots on that firmware, and leaves out its `unknown` ones. All are cou
 - With ten nights of 15,000 boots saved and 5% failing, a report on one night takes about 0.1 s. But
   `FAILURES`, `GROUP` and `LOOPS` read all of the firmware's unsuccessful boots, whatever the window, and
   `LOOPS` its successful loops too, so they slow down as those build up. Given a window, `FIRMWARES`
-  takes 3 s at the limit of 100,000 firmwares.
+  takes 3 s at the limit of 100,000 firmwares. With the largest models, a baseline adds about 0.15 s
+  and 45 MB to a report.
 
 Late datagrams can change a boot, and hide a hang, in three cases:
 - Two new sessions are taken in the order first heard. If that's wrong, the live one's next minute
@@ -154,9 +168,12 @@ These are proved of the functions that parse, sequence, divide and judge:
 - No boot that the model has learned from did what a failure is blamed for, and a boot hasn't departed
   as a whole for as long as it does just as one of them did. For a departure after a restart, the same
   goes for a later pass and the later passes that have been learned from.
+- With a baseline, that holds of the boots and later passes that either firmware's models have learned
+  from. The rules judged by are just the baseline's, less those that the firmware's own models rule out.
 - A failed boot in the window is counted in the group of that departure and no other, even if the
   finding was remembered from another boot. One outside it isn't counted, and the window has no say in
   the departure. A boot in either of two windows that meet is in just one, and none falls between them.
+  All that holds whichever models judge it, so a baseline only regroups failures.
 - A group's counts by ending add up to its boots, as do its counts by board. No rate is over 100%, and
   each is rounded to the nearest hundredth, with halves up. Counting `of` and `unknown` is only tested.
 - Given the same boots, each loop that a window lists is just as it would be with no window. Which
@@ -164,12 +181,14 @@ These are proved of the functions that parse, sequence, divide and judge:
 - The usual number of restarts is the lower median of the counts that it's given. Counting the boots,
   and listing the loops, is only tested.
 
-That an ended boot never changes is checked on every save.
+That an ended boot never changes is checked on every save. The compiler checks that no command can change
+what's saved, or what's waiting to be.
 
 The rest is only tested. That includes:
 - The wiring: that the sequencer's events all reach the divider, and that `FAILURES` and `GROUP` read
   the right model and boots, and word and order their lines rightly.
-- Reading a window's options, and what `FIRMWARES` counts.
+- Reading a command's options, which baselines are refused, that a firmware as its own baseline gets the
+  same answer, and what `FIRMWARES` counts.
 - That a whole stream gives the same boots when its datagrams are repeated or up to 2 seconds late.
   Limits, above, has the cases where it may not.
 - Which sessions count as ended, and whether a boot is found to have succeeded, hung or reset.
