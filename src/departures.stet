@@ -312,7 +312,6 @@ pub proof fn following_a_good_boot_is_normal(
   claim every has_gap: Bool { not is_misplaced(model, steps, has_gap, at, departure) }
 
   if good[at] is :checkpoint(code, _) {
-    prove reaches(good, code) and reaches(good[..at + 1], code)
     match departure {
       :skipped(needed) => comes_first(good, at + 1, code, needed)
       :out_of_order(early, overtaken) =>
