@@ -170,6 +170,7 @@ These are proved of the functions that parse, sequence, divide and judge:
   goes for a later pass and the later passes that have been learned from.
 - With a baseline, that holds of the boots and later passes that either firmware's models have learned
   from. The rules judged by are just the baseline's, less those that the firmware's own models rule out.
+  That the right firmware's models are taken as the baseline's is only tested.
 - A failed boot in the window is counted in the group of that departure and no other, even if the
   finding was remembered from another boot. One outside it isn't counted, and the window has no say in
   the departure. A boot in either of two windows that meet is in just one, and none falls between them.
