@@ -133,66 +133,73 @@ datagrams are stale until their numbers catch up, and its board's hangs are miss
 number that it hasn't just used.
 
 ## What's proved, and what's only tested
-These are proved of every change to the saved data, assuming that Stet's store works as it says:
-- Each firmware's model has learned from every saved, complete, successful boot of that firmware. It
-  holds no ordering that one of them broke, requires no code that one lacked, and allows every code
-  and repeat that one had. This starts from an empty store, and isn't checked of data that's read back.
-- The same goes for the orderings and required codes of later passes. Every later pass of a complete,
-  successful boot is learned from as the boot is saved, and no change forgets one that was learned.
-  Learning from those that an earlier version saved is only tested.
-- No boot disappears, open or ended. It keeps all its steps or else has a gap, and once it has a gap
-  it always will.
-- A hung boot stays hung unless it gets another checkpoint. This leaves out boots of over 4,096 steps.
+A firmware's *model* is what's been learned from its *good* boots, the complete, successful ones. A *gap*
+marks where checkpoints may have been lost. A *step* is a checkpoint, a declared restart or a gap.
 
-These are proved of the functions that parse, sequence, divide and judge:
-- No datagram crashes the parser.
-- Within a session, checkpoints are passed on once each, in order and as they were sent. Every jump in
-  their numbers is a gap. No gap or new session passes over a checkpoint that's waiting its turn.
+These are proved of every change to the saved data. They assume that Stet's store works as it says, and
+aren't checked again when the data is read back.
+- A firmware's model agrees with every good boot of it that's saved. It has no ordering that one of them
+  broke, requires no code that one lacked, and allows every code and repeat that one had.
+- The same goes for what's learned about later passes. Learning from the later passes that an earlier
+  version saved is only tested.
+- No boot disappears. It keeps all its steps or else has a gap, and once it has a gap it always will.
+- A hung boot of up to 4,096 steps stays hung unless it gets another checkpoint.
+
+The rules below are each proved of one part of the program. The code that joins the parts is only tested.
+For example, a boot that a report is given is proved to be counted once, but it's only tested that the
+report is given each of the right boots once, with the right firmware's model and the right baseline's.
+
+Putting datagrams in order:
+- No datagram crashes the code that reads it.
+- Within a session, checkpoints are passed on unchanged, in order and never twice. Every jump in their
+  numbers is a gap. A checkpoint that's waiting its turn is never passed over.
 - There's no gap or new session until some datagram has waited 2 seconds, or 64 are already waiting.
-- A heartbeat that comes twice, or is overtaken by a later heartbeat or checkpoint, changes no boot,
-  if the adapter's clock runs forward.
-- A gap or a new session is marked in the boot that's open, and in the boot that gets the next
-  checkpoint. Every checkpoint goes in a boot, unless it's ignored or comes between a success and
-  the next start.
-- A declared restart keeps the same boot open through the next start code, if nothing is lost, the
-  firmware is the same, the adapter's clock runs forward and the board isn't quiet for the hang limit.
-- If a boot has declared a restart, or may have in a gap, and ends before its next start or success
-  code, the next boot has a gap. So that half of a boot is never learned from, or said to skip a code.
-- However long a boot is, each start code that it carries on through counts as one restart.
-- A hung boot of any length only stops being hung by going on. A gap or an adapter's restart doesn't
-  undo it, and once a heartbeat has shown the hang, nor does a start code.
-- Every hung or reset boot that has a checkpoint gets a departure. It's true of the boot and the model,
-  and no earlier step shows one. So `hung after` and `reset after` mean that no step does. A code is
-  only called skipped if it's required, the boot (or that later pass) doesn't have it, and the boot has
-  no gap. No departure after a restart follows a gap, or displaces the whole boot's at the same step.
-- No boot that the model has learned from did what a failure is blamed for, and a boot hasn't departed
-  as a whole for as long as it does just as one of them did. For a departure after a restart, the same
-  goes for a later pass and the later passes that have been learned from.
-- With a baseline, that holds of the boots and later passes that either firmware's models have learned
-  from. The rules judged by are just the baseline's, less those that the firmware's own models rule out.
-  That the right firmware's models are taken as the baseline's is only tested.
-- A failed boot in the window is counted in the group of that departure and no other, even if the
-  finding was remembered from another boot. One outside it isn't counted, and the window has no say in
-  the departure. A boot in either of two windows that meet is in just one, and none falls between them.
-  All that holds whichever models judge it, so a baseline only regroups failures.
+
+Dividing checkpoints into boots:
+- Every checkpoint goes in a boot, unless its role is `ignore` or it comes between a success and the
+  next start.
+- A gap or a new session is marked in the boot in progress, and in the boot that gets the next checkpoint.
+- A heartbeat that comes twice, or is overtaken by a later heartbeat or checkpoint, changes no boot, if
+  no checkpoint is lost and the adapter's clock runs forward.
+- A declared restart stays in the same boot, if nothing is lost, the firmware is the same, the adapter's
+  clock runs forward and the board isn't quiet for as long as `--hang-after`.
+- If a boot is cut off in the middle of a declared restart, or a gap may hide one, the next boot has a
+  gap. So that second half is never learned from, or said to skip a code.
+- However long a boot is, each start code after its beginning counts as one restart.
+- A hung boot of any length stays hung unless that same boot goes on. A gap or an adapter's restart
+  doesn't undo the hang. Nor does a start code, once a heartbeat has shown the hang.
+
+Finding departures:
+- Every hung or reset boot gets a departure. It's true of that boot, and is the first that can be seen.
+  After a gap, only unfamiliar and repeated codes can be seen, and with no good boot to judge by, nothing
+  can. So in those two cases, `hung after` and `reset after` don't mean that the boot was normal.
+- A code is only called skipped if it's required, the boot (or that later pass) doesn't have it, and the
+  boot has no gap.
+- If the whole boot and its later pass both depart at one checkpoint, the whole boot's departure is given.
+- A failure is never blamed for something that a good boot in the model did, and hasn't departed for as
+  long as it does just as one did. Departures after a restart are held to good later passes in that way.
+- With a baseline, that covers both firmwares' good boots. The baseline's rules are used, less those that
+  the firmware's own model rules out.
+
+Counting:
+- A failed boot in the window is counted once, in its departure's group, with or without a baseline. One
+  outside the window isn't counted, and a window never changes a departure.
+- If a window is split in two at some time, each of its boots is in just one of the two.
 - A group's counts by ending add up to its boots, as do its counts by board. No rate is over 100%, and
-  each is rounded to the nearest hundredth, with halves up. Counting `of` and `unknown` is only tested.
-- Given the same boots, each loop that a window lists is just as it would be with no window. Which
-  loops it lists is only tested.
-- The usual number of restarts is the lower median of the counts that it's given. Counting the boots,
-  and listing the loops, is only tested.
+  each is rounded to the nearest hundredth, with halves up.
+- A window never changes a loop that it lists.
+- The usual number of restarts is the median of the good boots' counts, or the lower of the middle two.
 
 That an ended boot never changes is checked on every save. The compiler checks that no command can change
 what's saved, or what's waiting to be.
 
 The rest is only tested. That includes:
-- The wiring: that the sequencer's events all reach the divider, and that `FAILURES` and `GROUP` read
-  the right model and boots, and word and order their lines rightly.
-- Reading a command's options, which baselines are refused, that a firmware as its own baseline gets the
-  same answer, and what `FIRMWARES` counts.
-- That a whole stream gives the same boots when its datagrams are repeated or up to 2 seconds late.
-  Limits, above, has the cases where it may not.
+- Reading a datagram's fields, the list of codes and a command's options, and which baselines are refused.
+- That a whole stream gives the same boots when its datagrams are repeated or up to 2 seconds late. It
+  may not if more than 64 overtake one, or in the cases under Limits, above.
 - Which sessions count as ended, and whether a boot is found to have succeeded, hung or reset.
 - That a model learns all it can, and nothing from another firmware. NOTES.md has its size limits.
-- The list of codes, loops, slower stages, the quotas, the size of a save, and recovery from crashes
-  and disk faults.
+- That a firmware as its own baseline gets the same answer.
+- The wording and order of each reply, `GROUP`'s `of` and `unknown`, and what `FIRMWARES` counts.
+- Which loops are listed, and which stages are slower.
+- The limits on boards, firmwares and the size of a save, and recovery from crashes and disk faults.
