@@ -60,3 +60,74 @@ The owner has already settled these, and each went as README.md's Limits says:
   wrong order, a copy that's over a minute late, or a clock that goes back ahead of a heartbeat.
 - A slow declared restart is called a hang, as is an unlisted OS code after a gap.
 - A skip shows as a plain hang past about 1,000 codes, or if a board's first boot was half of a restart.
+
+## 2027-01-08, a second review, at 3a09bc9
+One more bug, which is a slow upgrade. No wrong answer, panic or lost saved boot was found beyond the
+gaps below. The code hasn't changed since the review above, so its bug still stands.
+
+Tried, on the built program over real sockets, where that review didn't look:
+- Upgrades from data that af19980 (before later passes) and 4a908cb (before windows) had saved, with
+  open, hung and waiting boots. From af19980, also a whole night, and eight kills during its first
+  start. Going back to 4a908cb and forward again kept every count.
+- Writes that fail for 15 s, by a limit on file size, since a really full disk wasn't at hand. Reports
+  went on, saving resumed by itself, and what was lost became gaps.
+- 18,160 drawn boots with known endings, some with 64-character names. For 60 firmwares, `LOOPS`,
+  `SLOWER` and the groups' sizes agreed with a separate judge. For 60 more that lost 6% of their
+  datagrams, no group was made up or too large.
+- 200 boards in real time, all starting together, or at 6,700 datagrams a second, or with a code that
+  differs in every boot. Also `MODEL`, `ORDER` and `SLOWER` at 1,000 codes during a run. None was lost.
+- Empty and 65,507-byte datagrams, 3,000 commands sent at once, a restart with 100,000 firmwares, and
+  lists of codes in Big5 and UTF-16, which are refused with a clear message.
+
+Setting the collector's own clock back wasn't tried. The roles and G are as above.
+
+### Bug: the first start on older data takes over a minute when good boots differ in their retries
+Input: build af19980, the version before later passes were learned. 200 boards on v1 send it 75 boots
+each, of which 99% are good. A good boot is `01 10 2F 01`, the 996 codes 1000 to 13E3, and A0. Four of
+those (100A, 1014, 101E and 1028) each come 1 to 9 times in a row, at random. Stop it, and start today's
+program on its data.
+
+Right answer: it listens within a few seconds. README.md says that this start "takes a few seconds for
+15,000" boots, and these boots are within its limits.
+
+What it did: it listened after **91 s**. On a copy of the old data it was stopped after 60 s, and the
+next start still took 75 s. Until it listens, engineers are refused and the whole rack's datagrams are
+lost. Its counts were right afterward, and the start after that took 0.03 s.
+
+| Saved by af19980 | Without retries | With them |
+|-|-|-|
+| 15,000 boots of 1,000 codes | 0.7 s | 91 s |
+| 144,000 boots of 150 codes | 2.3 s | 11 s |
+
+This only affects a lab that still has such data. Unlike the bug above, it needs no report to be asked.
+
+### For the owner to decide
+1. **A board that never comes back from a reboot isn't a failure.** It sends G and E5, and its adapter's
+   heartbeats then show eight quiet hours. `FAILURES` is `OK 0`, and `BOARDS` says `idle` with
+   `silent=4s`, just as for a healthy board between boots. So a hang before the start code is never seen.
+   README.md's Limits doesn't say so.
+2. **One code from a power cycle or a watchdog erases a reported hang.** NOTES.md says that a hung boot
+   that goes on was only slow, but these two never went on booting:
+   - With G learned, two boards are listed as `hung after 20` and `hung after 30`. Each power cycle sends
+     an unlisted FF before 01. They become one group, `unfamiliar FF`, and `FIRMWARES` says `hung=0`.
+   - `01 10 77` hangs, and is listed as `unfamiliar 77`. A watchdog then sends 2F, and G follows. That
+     becomes one good boot, so it leaves `FAILURES`, and 77 is learned as normal.
+3. **SLOWER misses a delay that follows a new checkpoint.** On `old`, 20 to 30 takes 500 ms. `new` adds
+   25 between them, 10 ms after 20, and takes 5,010 ms in all. After ten boots of each on one board,
+   `SLOWER new old` is `OK 0`. If a third build only drops 25 again, it gets `10->5010ms stage 20`
+   against `new`, though it's no slower.
+4. **SLOWER names many boards when nothing has changed.** 200 boards boot 100 times. Stage 20 takes
+   500 ms, and is retried once in half of the boots, at random, all night. `SLOWER v1` gives
+   `boards=41 worst=b0:500->1000ms,… stage 20`. That follows NOTES.md's rule on medians, but reads as a
+   real slowdown.
+5. **One faulty adapter can shut out every later firmware.** Its heartbeats alone name 100,000 firmwares,
+   as with a counter in the name. Even after a restart, another board's datagrams for a new `v2` are
+   dropped, so its hang is lost and `FAILURES v2` is `not-found`. `STATUS` counts them as dropped, but the
+   log says nothing, and no command frees a name. NOTES.md has the limit, which the owner has kept.
+6. **MODEL can list codes against their learned order.** After `01 11 12 13 20 A0` and `01 20 30 A0`, it
+   lists 01, 11, 12, 30, 13, 20, A0, while `ORDER` rightly says that 20 precedes 30. README.md promises no
+   order, but the list reads like one.
+7. **An adapter whose clock restarts with its board hides every reset.** It sends three good boots, five
+   of `01 10` and a good one, each timed from 0 ms. Only the first is learned, the five are `unknown`,
+   `FAILURES` and `LOOPS` are `OK 0`, and `BOARDS` says `gaps=0`. NOTES.md has the rule, but README.md's
+   part on adapters doesn't say outright that `ms` has to keep rising across resets.
