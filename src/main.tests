@@ -195,12 +195,18 @@ test "a report names each kind of wrong step" {
 data Adapter { sequence: Int = 0, clock: Int = 0 }
 data Rack { adapters: Map<Text, Adapter> = Map() }
 
-// Among the codes, "lost" is a lost datagram that held one checkpoint, and "hang" is a heartbeat 70
-// seconds later.
+// Each code comes 10 ms after the one before, or N ms if "+N" is between them. "lost" is a lost
+// datagram that held one checkpoint, and "hang" is a heartbeat 70 seconds later.
 fn Rack.play(edit self, board: Str, boots: [Str], firmware: Str = "v1") {
   edit adapter = @adapters.get_or_insert(board, Adapter {})
+  var delay: Int? = none
   for word in boots.join(" ").words() {
-    adapter.clock += if word == "hang" { 70_000 } else { 1 }
+    if word.starts_with("+") {
+      delay = word.to_int() else panic("bad delay")
+      continue
+    }
+
+    adapter.clock += if word == "hang" { 70_000 } else { delay.take() else 10 }
     code = if word == "hang" { "idle" } else { word }
     text = "BCC1 {board} {firmware} 1 {adapter.sequence} {code}@{adapter.clock}"
     if word != "lost" { _ = write_bytes("adapter", text, 1ms) }
@@ -366,6 +372,34 @@ fn with_rack(scenario: fn(edit Rack)) {
   with_server(codes: "01 start\n2F restart\nA0 success", () => {
     var rack = Rack {}
     scenario(edit rack)
+  })
+}
+
+test "a watchdog's restart leaves the hang as it was, and nothing is learned from it" {
+  quiet = each("hang", "+60000")
+  with_rack(rack => {
+    rack.play("b", [normal, "01 10 77", quiet, "2F", normal])
+    expect ask("FAILURES v1") == "OK 1\nboots=1 boards=1 after-gap=0 see=b#2 unfamiliar 77"
+    expect ask("FIRMWARES") == "OK 1\nv1 succeeded=2 learned=1 hung=1 reset=0 unknown=0"
+    expect without_dates(ask("BOOT b 2"))
+      == "OK 4\nb#2 v1 hung restarts=0 gaps=0\n0ms 01\n10ms 10\n20ms 77"
+    expect ask_lines("BOOT b 3")[0].starts_with("b#3 v1 succeeded restarts=0 gaps=1 ")
+    expect ask_lines("MODEL v1") == normal.words().map(code => "required once {code}")
+  })
+}
+
+test "each hang that a watchdog ends is a failure" {
+  with_rack(rack => {
+    rack.play("b", [normal, "01 10 20 hang 2F 01 10 20 hang 2F", normal])
+    expect ask("FAILURES v1") == "OK 1\nboots=2 boards=1 after-gap=1 see=b#3 hung after 20"
+  })
+}
+
+test "a restart is still declared just within the hang limit, or once a slow boot has gone on" {
+  with_rack(rack => {
+    rack.play("b", ["01 10 20 +59999 2F", normal, "01 10 20 hang 30 2F", normal])
+    expect without_dates(ask("BOOTS b"))
+      == "OK 2\nb#2 v1 succeeded restarts=1 gaps=0\nb#1 v1 succeeded restarts=1 gaps=0"
   })
 }
 
