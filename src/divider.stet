@@ -41,10 +41,21 @@ pub fn Divider.current(self) -> Boot? {
 
 // Returns the boots that the event ends.
 pub fn Divider.apply(edit self, event: Event, lab: Lab, now: Moment) -> List<Boot> {
+  spec role = if event is :checkpoint(_, sent) { lab.catalog.role(sent.code) } else { Role.ignore }
+
+  // However a board is reset once it's been quiet for the limit, its boot ends as hung.
+  spec was_quiet = event is :checkpoint(_, sent) and (old self).is_quiet_at(sent.at, lab.hang_after)
+  claim if was_quiet and role is :start | :restart { result.first()?.outcome == :hung }
+
+  // A restart code is then a watchdog's. It leaves that boot just as it was, and is in no other.
+  spec is_watchdog = was_quiet and role is :restart
+  claim if is_watchdog and old @open is some(before) {
+    result == [Boot { ..before, outcome: :hung }] and @open is none
+  }
+
   // A declaration stands until the next start code, which then stays in the same boot.
   claim if event is :checkpoint(firmware, checkpoint)
       and (old self).is_on_time(firmware, checkpoint.at, lab.hang_after) {
-    role = lab.catalog.role(checkpoint.code)
     if role is :restart or (old @next_start is :declared and role is not :success) {
       result.is_empty()
         and @open?.number == (old @open)?.number
@@ -68,8 +79,7 @@ pub fn Divider.apply(edit self, event: Event, lab: Lab, now: Moment) -> List<Boo
   }
 
   // It's also marked in the boot that gets the next checkpoint, even if that's a new one.
-  spec is_recorded =
-    event is :checkpoint(_, checkpoint) and (old self).records(lab.catalog.role(checkpoint.code))
+  spec is_recorded = (old self).records(role) and not is_watchdog
   claim if event is :gap(_) | :new_session(_) { @is_just_after_loss() }
   claim if (old self).is_just_after_loss() {
     if is_recorded {
@@ -81,8 +91,7 @@ pub fn Divider.apply(edit self, event: Event, lab: Lab, now: Moment) -> List<Boo
 
   // The second half of a declared restart is never taken for a whole boot. So a declaration, or a
   // loss that may hide one, is remembered until the next start or success, however late that is.
-  spec role = if event is :checkpoint(_, sent) { lab.catalog.role(sent.code) } else { Role.ignore }
-  claim if is_recorded and role is :restart { @may_have_declared() }
+  claim if is_watchdog or (is_recorded and role is :restart) { @may_have_declared() }
   claim if (old self).may_have_declared() {
     (@may_have_declared() or role is :start | :success)
       and if @boot_count > old @boot_count {
@@ -172,6 +181,12 @@ spec fn Divider.is_on_time(self, firmware: Name, at: Int, hang_after: Duration) 
     and 0 <= at - @last_at < hang_after.ms()
 }
 
+// Whether the open boot has been quiet for the hang limit, by a heartbeat's time or by this one.
+spec fn Divider.is_quiet_at(self, at: Int, hang_after: Duration) -> Bool {
+  @open is some(boot)
+    and (@is_stalled or (boot.steps.last() != :gap and at - @last_at >= hang_after.ms()))
+}
+
 // The part of the rule on hangs that can be seen from a boot at two times, however far apart. Its
 // steps stay, and it only stops being hung if it has a new checkpoint, or is too long to show one.
 pub spec fn keeps_hang(earlier: Boot, later: Boot) -> Bool {
@@ -182,7 +197,7 @@ pub spec fn keeps_hang(earlier: Boot, later: Boot) -> Bool {
     }
 }
 
-// Whether a code with this role would be part of a boot.
+// Whether a code with this role would be part of a boot, if it isn't a watchdog's.
 spec fn Divider.records(self, role: Role) -> Bool {
   role is :start or (role is not :ignore and @next_start is not :after_success)
 }
