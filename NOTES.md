@@ -1,11 +1,12 @@
 # Notes
 
 ## Open questions
-Should a baseline override rule 4? Say that v1 requires 20, and v2 has booted once without it. By v1's
-boots alone, v2's hung `01 10 30` is `skipped 20`, which blames what a good boot of v2 did. The ticket
-on baselines doesn't name rule 4, so the rule stands, and `FAILURES v2 baseline=v1` says `hung after 30`.
+Should a watchdog's second try be left out too? In `01 10`, quiet, `2F`, quiet, `2F`, quiet, the first 2F
+ends the hung boot. The second has no boot to end, so it begins one, as any code would. That one is then
+listed as a second hang, after a gap, though the board never came back.
 
 The owner has settled these, and README.md gives the limits that follow:
+- A baseline doesn't override rule 4.
 - A declaration lapses at the hang limit, or with new firmware, despite rule 3. A lab with slow
   restarts raises `--hang-after`.
 - README.md's wire format is ours. Sessions needn't count upward, and go in the order first heard.
@@ -32,6 +33,7 @@ The owner has settled these, and README.md gives the limits that follow:
 10. A group's `end` lines add up to its `boots`, as do its `board` lines, and no rate exceeds 100%.
 11. A baseline only regroups failures. Each failed boot in the window is still counted exactly once.
 12. Asking with a baseline changes nothing that's saved, and no later answer.
+13. A restart code from a board that's been quiet for the hang limit never changes its hung boot.
 
 ## Other rules
 - A boot is complete if it has no gap. One that may be the second half of a declared restart begins
@@ -40,7 +42,9 @@ The owner has settled these, and README.md gives the limits that follow:
 - A boot that's cut short is `unknown`, and not a failure, if a success or a declaration may have been
   lost. So is one that's interrupted by a new session, a new firmware or a clock that goes back.
 - Hangs go by the adapter's clock, and a silent adapter isn't one. A hung boot that goes on was only
-  slow, and leaves the failures.
+  slow, and leaves the failures. It goes on with a stage or success code.
+- A watchdog's restart code is in no boot even if it names another firmware, or its clock has gone back.
+  The board is then `idle` in BOARDS until its next code.
 - Codes between a success and the next start are ignored.
 - A missing datagram is awaited for 2 seconds, or until more than 64 later ones have come. After that
   it's stale. A new session waits in the same way for the end of the old one, whose datagrams are

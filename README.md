@@ -108,6 +108,10 @@ without 20, it's no longer said to skip 20, and a code that it has booted with i
 ## Limits
 - A declared restart that outlasts `--hang-after` is called a hang, so raise that if restarts are slow.
   One that brings new firmware also ends the boot. The next boot begins with a gap, and isn't learned from.
+- A restart code from a boot that's been quiet for `--hang-after` is taken for a watchdog's. The boot ends
+  as hung, the code is in no boot, and the next boot begins with a gap. So a slow stage just before a
+  restart is called a hang.
+- List a power cycle's codes as `ignore`, or a hung boot seems to go on.
 - A board that goes quiet straight after a gap isn't called hung, so a hang is missed if its last
   datagram is lost. List the OS's codes as `ignore`, or after a gap one looks like a boot that hangs.
 - A board's first boot is taken as whole, even if its adapter was plugged in during a declared restart.
@@ -156,9 +160,9 @@ Putting datagrams in order:
 - There's no gap or new session until some datagram has waited 2 seconds, or 64 are already waiting.
 
 Dividing checkpoints into boots:
-- Every checkpoint goes in a boot, unless its role is `ignore` or it comes between a success and the
-  next start.
-- A gap or a new session is marked in the boot in progress, and in the boot that gets the next checkpoint.
+- Every checkpoint goes in a boot, unless its role is `ignore`, it comes between a success and the
+  next start, or it's a watchdog's restart code.
+- A gap or a new session is marked in the boot in progress, and in the next boot that gets a checkpoint.
 - A heartbeat that comes twice, or is overtaken by a later heartbeat or checkpoint, changes no boot, if
   no checkpoint is lost and the adapter's clock runs forward.
 - A declared restart stays in the same boot, if nothing is lost, the firmware is the same, the adapter's
@@ -167,7 +171,10 @@ Dividing checkpoints into boots:
   gap. So that second half is never learned from, or said to skip a code.
 - However long a boot is, each start code after its beginning counts as one restart.
 - A hung boot of any length stays hung unless that same boot goes on. A gap or an adapter's restart
-  doesn't undo the hang. Nor does a start code, once a heartbeat has shown the hang.
+  doesn't undo the hang.
+- Once a boot has been quiet for `--hang-after`, with or without a heartbeat, a start or restart code ends
+  it as hung. A restart code leaves it just as it was, and the next boot has a gap. Quiet straight after
+  a gap doesn't count.
 
 Finding departures:
 - Every hung or reset boot gets a departure. It's true of that boot, and is the first that can be seen.

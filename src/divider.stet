@@ -16,7 +16,7 @@ pub data Lab { catalog: Catalog, hang_after: Duration }
 // What a start code would mean, if it came next.
 type NextStart =
   | undeclared     // It would cut the open boot short.
-  | declared       // It would continue the open boot.
+  | declared       // It would continue the open boot, if there still is one.
   | uncertain      // A declaration, or a success, may have been lost since the last start.
   | after_success  // It would be an ordinary reboot.
 
@@ -138,9 +138,14 @@ pub fn Divider.apply(edit self, event: Event, lab: Lab, now: Moment) -> List<Boo
     :gap(_) => @add_gap(edit ended)
     :new_session(_) => @lose_track(edit ended)
     :checkpoint(firmware, checkpoint) => {
-      if checkpoint.at < @last_at { @lose_track(edit ended) }
+      its_role = lab.catalog.role(checkpoint.code)
       @pass_time(checkpoint.at, lab.hang_after)
-      @add_checkpoint(firmware, checkpoint, lab.catalog.role(checkpoint.code), now, edit ended)
+      if @is_stalled and its_role is :restart {
+        @end_by_watchdog(edit ended)
+      } else {
+        if checkpoint.at < @last_at { @lose_track(edit ended) }
+        @add_checkpoint(firmware, checkpoint, its_role, now, edit ended)
+      }
     }
   }
 
@@ -235,6 +240,12 @@ fn Divider.lose_track(edit self, edit ended: List<Boot>) {
   @add_gap(edit ended)
   @close(:unknown, edit ended)
   @last_at = 0
+}
+
+// The board may only have been slow to declare a restart, so the next boot may be its second half.
+fn Divider.end_by_watchdog(edit self, edit ended: List<Boot>) {
+  @close(:hung, edit ended)
+  @next_start = :declared
 }
 
 fn Divider.add_checkpoint(

@@ -56,6 +56,19 @@ test "a board that's quiet for the limit has hung, unless it goes on" {
   expect divide("01 2F +60000 01 A0") == "01 2F: hung, gap 01 A0: succeeded"
 }
 
+test "a restart code after a hang is in no boot, and the next boot isn't whole" {
+  hung = "01 10 +60000 {each("", "idle", "E5", "flash")}"
+  expect divide("{hung} 2F") == "01 10: hung"
+  expect divide("{hung} 2F +60000 idle 01 A0") == "01 10: hung, gap 01 A0: succeeded"
+  expect divide("{hung} 2F A0") == "01 10: hung, gap A0: succeeded"
+  expect divide("{hung} 2F 2F 01 A0") == "01 10: hung, gap 2F restart 01 A0: succeeded"
+}
+
+test "a watchdog ends a slow declared restart, but quiet straight after a gap still isn't a hang" {
+  expect divide("01 2F +60000 2F 01") == "01 2F: hung, gap 01: booting"
+  expect divide("01 gap +60000 2F 01") == "01 gap 2F restart 01: booting"
+}
+
 test "a gap never makes a hang or a reset" {
   expect divide("01 10 gap +60000 idle") == "01 10 gap: booting"
   expect divide("01 10 gap +60000 01 A0") == "01 10 gap: unknown, gap 01 A0: succeeded"
