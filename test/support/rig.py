@@ -37,10 +37,16 @@ class Collector:
         assert word == "OK", (command, count)
         return [self.tcp.readline().rstrip() for _ in range(int(count))]
 
-    def expect(self, command, lines):
+    def time(self, command):
+        """Returns the reply, and how many seconds it took."""
         began = time.monotonic()
         reply = self.ask(command)
-        print(f"{command}: {time.monotonic() - began:.2f}s")
+        seconds = time.monotonic() - began
+        print(f"{command}: {seconds:.2f}s")
+        return reply, seconds
+
+    def expect(self, command, lines):
+        reply, _ = self.time(command)
         assert reply == lines, reply[:10]
 
     def catch_up(self, unsaved):
