@@ -120,8 +120,11 @@ without 20, it's no longer said to skip 20, and a code that it has booted with i
 - With ten nights of 15,000 boots saved and 5% failing, a report on one night takes about 0.1 s. But
   `FAILURES`, `GROUP` and `LOOPS` read all of the firmware's unsuccessful boots, whatever the window, and
   `LOOPS` its successful loops too, so they slow down as those build up. Given a window, `FIRMWARES`
-  takes 3 s at the limit of 100,000 firmwares. With the largest models, a baseline adds about 0.15 s
-  and 45 MB to a report.
+  takes 3 s at the limit of 100,000 firmwares.
+- `FAILURES` and `GROUP` take about 0.2 s for each million checkpoints that they judge, or twice that in
+  later passes, however the failures differ and with or without a baseline. That's about 4 s for 20,000
+  failures of 1,000 codes. The largest models add about 0.2 s to a report, and as a baseline another
+  0.15 s and 45 MB.
 
 Late datagrams can change a boot, and hide a hang, in three cases:
 - Two new sessions are taken in the order first heard. If that's wrong, the live one's next minute

@@ -1,6 +1,8 @@
 // Finds where a failed boot first departed from its firmware's model.
+import ./bits { Bits }
 import ./boots { begin_alike, codes_of, is_in_run, reaches, repeats, repeats_at, Boot, Step }
 import ./models { Model, Models }
+import ./order_index { OrderIndex }
 import ./orderings { reaches_before }
 import ./terms { Code }
 
@@ -104,8 +106,19 @@ spec fn surely_lacks(steps: [Step], has_gap: Bool, code: Code) -> Bool {
   not reaches(steps, code) and not has_gap
 }
 
+// The models to judge by. Indexing the largest takes a while, so make one for a whole report.
+pub type Judge { pub readonly models: Models, whole: OrderIndex, later: OrderIndex }
+  claim @whole.covers(@models.whole) and @later.covers(@models.later)
+
+pub fn Judge.new(take models: Models) -> Judge {
+  claim identical(result.models, models)
+
+  Judge { whole: OrderIndex(models.whole), later: OrderIndex(models.later), models }
+}
+
 // Returns none for a boot that hasn't failed.
-pub fn first_departure(models: Models, boot: Boot) -> Finding? {
+pub fn first_departure(judge: Judge, boot: Boot) -> Finding? {
+  spec models = judge.models
   claim if result?.departure is some(:skipped(code)) {
     not boot.steps.has(:gap) and not boot.codes().has(code) and models.whole.required.has(code)
   }
@@ -123,7 +136,7 @@ pub fn first_departure(models: Models, boot: Boot) -> Finding? {
 
   if not boot.has_failed() { return none }
   last = try boot.codes().last()
-  if first_wrong_step(models, boot) is some(finding) { return finding }
+  if first_wrong_step(judge, boot) is some(finding) { return finding }
 
   Finding {
     departure: if boot.outcome is :hung { :hung_after(last) } else { :reset_after(last) },
@@ -132,31 +145,32 @@ pub fn first_departure(models: Models, boot: Boot) -> Finding? {
   }
 }
 
-fn first_wrong_step(models: Models, boot: Boot) -> Finding? {
+fn first_wrong_step(judge: Judge, boot: Boot) -> Finding? {
   claim match result {
-    none => is_normal_until(models, boot, boot.steps.size)
-    some(finding) => is_first_departure(models, boot, finding)
+    none => is_normal_until(judge.models, boot, boot.steps.size)
+    some(finding) => is_first_departure(judge.models, boot, finding)
   }
 
+  models = judge.models
   model = models.whole
   if model.known.is_empty() { return none }
 
   has_gap = boot.steps.has(:gap)
   var since_restart = Set<Code>(), is_after_gap = false
-  var in_boot = Progress(model), in_pass = Progress(models.later), later_pass: [Step]? = none
+  var in_boot = Progress {}, in_pass = Progress {}, later_pass: [Step]? = none
   spec var restart = -1
   for at, step in boot.steps {
     invariant every code: Code { since_restart.has(code) == is_in_run(boot.steps, at, code) }
     invariant is_after_gap == boot.steps[..at].has(:gap)
     invariant is_normal_until(models, boot, at)
-    invariant is_after_gap or in_boot.follows(model, boot.steps[..at])
+    invariant is_after_gap or in_boot.follows(judge.whole, boot.steps[..at])
     invariant (later_pass is not none) == (restart >= 0)
     invariant -1 <= restart < at
       and every other in restart + 1..at { boot.steps[other] is not :restart }
     invariant if later_pass is some(pass) {
       boot.steps[restart] is :restart
         and pass == boot.pass_after(restart)
-        and (is_after_gap or in_pass.follows(models.later, boot.steps[restart + 1..at]))
+        and (is_after_gap or in_pass.follows(judge.later, boot.steps[restart + 1..at]))
     }
 
     :checkpoint(code, _) = step else {
@@ -166,7 +180,7 @@ fn first_wrong_step(models: Models, boot: Boot) -> Finding? {
       } else {
         spec restart = at
         later_pass = boot.pass_after(at)
-        in_pass = Progress(models.later)
+        in_pass = Progress {}
       }
 
       continue
@@ -178,10 +192,10 @@ fn first_wrong_step(models: Models, boot: Boot) -> Finding? {
       :repeated(code)
     } else if is_after_gap {
       none  // Any code may have first appeared in a gap, so the order after one is unknown.
-    } else if in_boot.reach(code, model, boot.steps, has_gap) is some(misplaced) {
+    } else if in_boot.reach(code, model, judge.whole, boot.steps, has_gap) is some(misplaced) {
       misplaced
     } else if later_pass is some(pass)
-        and in_pass.reach(code, models.later, pass, has_gap) is some(misplaced) {
+        and in_pass.reach(code, models.later, judge.later, pass, has_gap) is some(misplaced) {
       :after_restart(misplaced)
     } else {
       none
@@ -194,31 +208,26 @@ fn first_wrong_step(models: Models, boot: Boot) -> Finding? {
   none
 }
 
-// How far a whole boot, or one later pass, has come. The `missing` codes are the required ones that
-// it hasn't reached.
-type Progress { reached: Set<Code> = Set(), missing: List<Code> }
+// How far a whole boot, or one later pass, has come. The `marks` are the same codes, for the index.
+type Progress { reached: Set<Code> = Set(), marks: Bits = Bits() }
 
-fn Progress.new(model: Model) -> Progress { Progress { missing: model.required } }
-
-spec fn Progress.follows(self, model: Model, earlier: [Step]) -> Bool {
-  (every code: Code { @reached.has(code) == reaches(earlier, code) }) and @is_sound(model)
-}
-
-// No code that's been reached should have waited for one that's missing.
-spec fn Progress.is_sound(self, model: Model) -> Bool {
-  (every code: Code {
-    @missing.has(code) == (model.required.has(code) and not @reached.has(code))
-  })
-    and every needed: Code, code: Code {
-      not (@missing.has(needed) and @reached.has(code) and model.order.holds(needed, code))
-    }
+spec fn Progress.follows(self, index: OrderIndex, earlier: [Step]) -> Bool {
+  (every code: Code { @reached.has(code) == reaches(earlier, code) })
+    and index.matches(@marks, @reached)
 }
 
 // Goes on to `code`, or says what's wrong with reaching it now.
-fn Progress.reach(edit self, code: Code, model: Model, steps: [Step], has_gap: Bool) -> Departure? {
-  proved require @is_sound(model)
+fn Progress.reach(
+  edit self,
+  code: Code,
+  model: Model,
+  index: OrderIndex,
+  steps: [Step],
+  has_gap: Bool,
+) -> Departure? {
+  proved require index.covers(model) and index.matches(@marks, @reached)
   claim if result is none {
-    @is_sound(model) and every other: Code {
+    index.matches(@marks, @reached) and every other: Code {
       @reached.has(other) == (other == code or (old @reached).has(other))
     }
   }
@@ -250,21 +259,22 @@ fn Progress.reach(edit self, code: Code, model: Model, steps: [Step], has_gap: B
   }
 
   if @reached.has(code) { return none }
-  for needed in @missing {
-    if not model.order.holds(needed, code) { continue }
-    may_come_later = has_gap or steps.any(step => step.code() == needed)
-    return if may_come_later { :out_of_order(code, needed) } else { :skipped(needed) }
-  }
 
-  if @missing.has(code) {
-    @missing.retain(needed => needed != code)
-  } else {
+  // These searches are slow, but they find a departure, so a boot only needs them once.
+  if not index.is_in_turn(code, @marks) {
+    for needed in model.required {
+      if @reached.has(needed) or not model.order.holds(needed, code) { continue }
+      may_come_later = has_gap or steps.any(step => step.code() == needed)
+      return if may_come_later { :out_of_order(code, needed) } else { :skipped(needed) }
+    }
+
     // An optional code isn't missed, so it's only out of order once it turns up.
     for earlier in @reached {
       if model.order.holds(code, earlier) { return :out_of_order(earlier, code) }
     }
   }
 
+  index.mark(edit @marks, code)
   @reached.add(code)
   none
 }

@@ -4,7 +4,7 @@ import ./helpers { boot, both_trained }
 // 15 is optional, and 20 may repeat.
 fn judge(script: Str, outcome: boots.Outcome = :hung) -> Finding? {
   models = both_trained(["01 10 15 20 20 30 A0", "01 10 20 2F restart 01 10 20 30 A0"])
-  first_departure(models, boot(script, outcome))
+  first_departure(Judge(models), boot(script, outcome))
 }
 
 fn exactly(departure: Departure) -> Finding { Finding { departure, is_after_gap: false } }
@@ -46,7 +46,7 @@ test "each later pass is judged by itself, but a gap anywhere rules out a skip" 
 
 fn blame(script: Str, baseline: Str, own: [Text]) -> Departure? {
   models = both_trained([baseline]).loosened_by(both_trained(own))
-  first_departure(models, boot(script, :hung))?.departure
+  first_departure(Judge(models), boot(script, :hung))?.departure
 }
 
 test "a baseline blames nothing that one of the firmware's own good boots did" {
@@ -76,7 +76,9 @@ test "a firmware's own good boots add no requirement or ordering to a baseline" 
 }
 
 expect judge("01 77", each(:booting, :succeeded, :unknown)) is none
-expect first_departure(both_trained([]), boot("01 10 10", :hung)) == exactly(:hung_after(0x10))
+
+expect first_departure(Judge(both_trained([])), boot("01 10 10", :hung))
+  == exactly(:hung_after(0x10))
 
 type Few = u16 where 2 <= it <= 6
 
@@ -97,6 +99,6 @@ test "a boot that did as a good one did only departs at its end, whatever is los
       if is_lost { lossy.steps[at] = :gap }
     }
 
-    expect first_departure(models, lossy)?.departure == :hung_after(0xa0)
+    expect first_departure(Judge(models), lossy)?.departure == :hung_after(0xa0)
   }
 }

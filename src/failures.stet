@@ -1,7 +1,6 @@
 // Groups a firmware's failed boots by their first departure.
 import ./boots { Boot, Outcome, Step }
-import ./departures { first_departure, is_first_departure, Departure, Finding }
-import ./models { Models }
+import ./departures { first_departure, is_first_departure, Departure, Finding, Judge }
 import ./terms { Code, Name }
 import ./windows { Window }
 
@@ -38,17 +37,17 @@ fn Group.add(edit self, board: Name, boot: Boot, is_after_gap: Bool) {
 }
 
 pub type Failures {
-  models: Models,
+  judge: Judge,
   window: Window,
   groups: Map<Departure, Group> = Map(),
   // A bad firmware fails the same way all night, so each way is judged just once.
   findings: Map<Boot, Finding> = Map(),
 }
-  claim every shape, finding in @findings { first_departure(@models, shape) == finding }
+  claim every shape, finding in @findings { first_departure(@judge, shape) == finding }
   claim every departure, group in @groups { group.departure == departure }
 
-pub fn Failures.new(take models: Models, window: Window = Window {}) -> Failures {
-  Failures { models, window }
+pub fn Failures.new(take judge: Judge, window: Window = Window {}) -> Failures {
+  Failures { judge, window }
 }
 
 // Add each board's boots in order. One that hasn't failed, or began outside the window, is left
@@ -56,12 +55,12 @@ pub fn Failures.new(take models: Models, window: Window = Window {}) -> Failures
 pub fn Failures.add(edit self, board: Name, boot: Boot) {
   // A failure is counted in the group of its first departure, and no other group changes.
   spec is_chosen = (old @window).has(boot.began)
-  spec found = if is_chosen { first_departure(old @models, shape_of(boot)) } else { none }
+  spec found = if is_chosen { first_departure(old @judge, shape_of(boot)) } else { none }
   claim (found is not none)
     == (is_chosen and boot.outcome is :hung | :reset and not boot.codes().is_empty())
   claim if found is some(finding) {
     before = (old @groups).get(finding.departure) else Group { departure: finding.departure }
-    is_first_departure(@models, boot, finding)
+    is_first_departure(@judge.models, boot, finding)
       and @groups.get(finding.departure) is some(group)
       and group.boots == before.boots + 1
       and group.after_gap == before.after_gap + (if finding.is_after_gap { 1 } else { 0 })
@@ -75,7 +74,7 @@ pub fn Failures.add(edit self, board: Name, boot: Boot) {
   }
 
   if not @window.has(boot.began) { return }
-  Finding { departure, is_after_gap } = @judge(boot) else return
+  Finding { departure, is_after_gap } = @finding(boot) else return
   @groups.get_or_insert(departure, Group { departure }).add(board, boot, is_after_gap)
 }
 
@@ -103,17 +102,17 @@ pub fn Failures.outside_group(self, departure: Departure) -> Map<Name, Size> {
 }
 
 // The boot may be outside the window.
-pub fn Failures.judge(edit self, boot: Boot) -> Finding? {
-  claim result == first_departure(@models, shape_of(boot))
+pub fn Failures.finding(edit self, boot: Boot) -> Finding? {
+  claim result == first_departure(@judge, shape_of(boot))
   claim (result is not none) == (boot.outcome is :hung | :reset and not boot.codes().is_empty())
-  claim if result is some(finding) { is_first_departure(@models, boot, finding) }
+  claim if result is some(finding) { is_first_departure(@judge.models, boot, finding) }
 
   shape = shape_of(boot)
-  proof departures.times_are_ignored(@models, shape, boot)
+  proof departures.times_are_ignored(@judge.models, shape, boot)
   if @findings.get(shape) is some(known) { return known }
   if @findings.size >= max_remembered { @findings.clear() }
 
-  finding = try first_departure(@models, shape)
+  finding = try first_departure(@judge, shape)
   @findings[shape] = finding
   finding
 }

@@ -1,7 +1,7 @@
 import ./helpers { boot, both_trained }
 
 fn groups_of(failed: [Boot]) -> List<(Departure, Int)> {
-  var failures = Failures(both_trained(["01 10 20 A0"]))
+  var failures = Failures(Judge(both_trained(["01 10 20 A0"])))
   for one in failed { failures.add("a", one) }
   failures.largest_first().map(group => (group.departure, group.boots))
 }

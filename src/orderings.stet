@@ -18,6 +18,13 @@ pub fn Orderings.holds(self, first: Code, second: Code) -> Bool {
   @seen.has((first, second)) and not @seen.has((second, first))
 }
 
+// All the orderings that hold.
+pub fn Orderings.pairs(self) -> List<(Code, Code)> {
+  claim every a: Code, b: Code { result.has((a, b)) == @holds(a, b) }
+
+  @seen.keys().filter(((first, second)) => not @seen.has((second, first)))
+}
+
 // How many codes precede each code that has any.
 pub fn Orderings.predecessor_counts(self) -> Map<Code, Int> {
   var counts = Map<Code, Int>()

@@ -6,7 +6,7 @@ import server/store
 import ./boots { Boot }
 import ./catalog { Catalog }
 import ./collector { Inbox }
-import ./departures { Departure }
+import ./departures { Departure, Judge }
 import ./failures { Failures, Group, Share }
 import ./loops { Loops }
 import ./models { Model, Models }
@@ -134,7 +134,7 @@ pub fn failure_groups(
   codes: Catalog,
 ) -> List<Text> {
   snapshot = database.state()
-  var found = Failures(models_to_judge_by(snapshot, firmware, baseline), window)
+  var found = Failures(judge_for(snapshot, firmware, baseline), window)
   visit_unsuccessful(snapshot, firmware, (board, boot) => found.add(board, boot))
 
   found.largest_first().map(group => group_line(group, codes))
@@ -158,8 +158,8 @@ pub fn open_group(
   snapshot = database.state()
   example = find_boot(snapshot, board, number)
   firmware = example.firmware
-  var found = Failures(models_to_judge_by(snapshot, firmware, baseline), window)
-  departure = found.judge(example)?.departure else fail NotFound {}
+  var found = Failures(judge_for(snapshot, firmware, baseline), window)
+  departure = found.finding(example)?.departure else fail NotFound {}
 
   var unknown = Map<Name, Int>()
   visit_unsuccessful(snapshot, firmware, (name, boot) => {
@@ -271,14 +271,15 @@ fn read_both_models(snapshot: Frozen<State>, firmware: Name) -> Models {
   store.read_state(snapshot, state => state.both_models(firmware)) else fail NotFound {}
 }
 
-fn models_to_judge_by(snapshot: Frozen<State>, firmware: Name, baseline: Name?) -> Models {
+fn judge_for(snapshot: Frozen<State>, firmware: Name, baseline: Name?) -> Judge {
   own = read_both_models(snapshot, firmware)
-  name = baseline else return own
-  normal = read_both_models(snapshot, name)
-  if normal.whole.known.is_empty() { fail NotFound {} }  // It has no complete, successful boot.
+  normal = baseline.map(name => read_both_models(snapshot, name))
+
+  // A baseline has to have a complete, successful boot.
+  if normal is some(learned) and learned.whole.known.is_empty() { fail NotFound {} }
 
   // With the largest models, this would keep the socket waiting for over 100 ms.
-  cores.compute(() => normal.loosened_by(own))
+  cores.compute(() => Judge(normal.map(learned => learned.loosened_by(own)) else own))
     else fail error.new(503, "not_run", "the report was canceled, or too many are waiting")
 }
 

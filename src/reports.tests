@@ -108,7 +108,7 @@ fn models_of(good: [Outline]) -> Models {
 
 // Judges the failed boot whole, and with each of its checkpoints lost in turn.
 fn check_blame(models: Models, baseline: [Outline], own: [Outline], failed: Outline) {
-  var found = Failures(models)
+  var found = Failures(Judge(models))
   var expected = Map<Text, Int>()
 
   baseline_boots = baseline.map(outline => outline.passes(0xa0))
