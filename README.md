@@ -15,9 +15,10 @@ There's no sign-in on either port, so keep both on the lab's own network. Boots 
 night of 200 boards, each booting 720 times through 150 codes, takes about 400 MB.
 
 The first start on data from before later passes were learned reads the saved boots before it listens.
-That takes a few seconds for 15,000. Copy the data folder first if you may want to go back, since the
-earlier version can't open it afterward. Data from before windows is also indexed again on its first
-start, which takes 2 to 5 seconds for 150,000 boots. Datagrams that come meanwhile are lost.
+That takes a few seconds for 15,000, or over a minute if they have 1,000 codes and nearly all differ in
+their codes or order. Copy the data folder first if you may want to go back, since the earlier version
+can't open it afterward. Data from before windows is also indexed again on its first start, which takes
+2 to 5 seconds for 150,000 boots. Datagrams that come meanwhile are lost.
 
 To try it, send one good boot and one that hangs, from bash:
 

@@ -1,7 +1,7 @@
 // The stored data, and the changes that datagrams make to it.
 import server/saved_state
 import server/store
-import ./boots { codes_of, Boot, Outcome }
+import ./boots { codes_of, Boot, Outcome, Step }
 import ./datagram { Datagram }
 import ./divider { keeps_hang, Divider, Lab }
 import ./models { Model, Models }
@@ -325,12 +325,30 @@ pub fn State.catch_up(edit self, firmware: Name) {
     boot = row.value()
     restart = boot.steps.find(:restart) else panic("the index only has boots that restarted")
 
-    // Most boots go the same way, and learning is much slower than reading.
+    // Apart from their retries most boots go the same way, and learning is much slower than
+    // reading.
     if seen.size >= max_remembered { seen.clear() }
-    if seen.add(boot.steps[restart..].map(step => step.code())) { model.learn_later_passes(boot) }
+    (route, retried) = without_retries(boot.steps[restart..])
+    if seen.add(route) or not model.repeating.has_all(retried) { model.learn_later_passes(boot) }
   }
 
   @later_models.insert(firmware, model)
+}
+
+// Returns each pass's codes as they first appear, with none for a restart, and those that came
+// again.
+fn without_retries(steps: [Step]) -> (List<Code?>, Set<Code>) {
+  var route = List<Code?>(), retried = Set<Code>(), in_pass = Set<Code>()
+  for step in steps {
+    if step is :restart { in_pass.clear() }
+    if step.code() is some(code) and not in_pass.add(code) {
+      retried.add(code)
+    } else {
+      route.push(step.code())
+    }
+  }
+
+  (route, retried)
 }
 
 pub fn State.model(self, firmware: Name) -> Model? { @models.get(firmware) }

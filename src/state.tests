@@ -1,5 +1,4 @@
 // These tests follow one board's datagrams all the way to its saved boots.
-import ./boots { Step }
 import ./helpers
 
 const start = Moment.epoch()
@@ -194,6 +193,15 @@ test "catching up on saved boots gives the models that learning as they came did
   state.later_models.clear()
   for firmware in state.firmwares_behind() { state.catch_up(firmware) }
   expect state.later_models.all().to_list() == expected
+}
+
+test "catching up takes boots that only differ in their retries for the same" (
+  retries: List<Stage>,
+) {
+  again = retries.map(stage => "{stage}").join(" ")
+  (route, retried) = without_retries(helpers.boot("restart 2 3 4 {again} restart 4 2").steps)
+  expect route == [none, 2, 3, 4, none, 4, 2]
+  expect retried == Set.of(retries.map(stage => u16(stage)))
 }
 
 test "once there's no room for another firmware, the known ones are still collected" {
