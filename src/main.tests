@@ -963,6 +963,27 @@ test "a board is compared with its own earlier boots, on the same firmware or an
   })
 }
 
+const quick = "01 10 20 +500 30 40 A0 "
+const slow_behind_25 = "01 10 20 25 +5000 30 40 A0 "
+const slower_20 = "OK 1\nboards=1 worst=b:500->5010ms stage 20"
+
+test "a delay behind a new checkpoint is seen, and dropping that checkpoint isn't one" {
+  with_rack(rack => {
+    rack.play("b", [quick.repeat(10)])
+    rack.play("b", [slow_behind_25.repeat(10)], "v2")
+    rack.play("b", ["01 10 20 +5010 30 40 A0 ".repeat(10)], "v3")
+    for command in ["SLOWER v2 v1", "SLOWER v3 v1"] { expect ask(command) == slower_20 }
+    expect ask("SLOWER v3 v2") == "OK 0"
+  })
+}
+
+test "a delay behind a new checkpoint is seen without a baseline too" {
+  with_rack(rack => {
+    rack.play("b", [quick.repeat(10), slow_behind_25.repeat(10)])
+    expect ask("SLOWER v1") == slower_20
+  })
+}
+
 test "a model, a hang and a declared restart all survive a power failure" {
   with_server(() => {
     emit(["a v1 1 0 01@1 10@2 30@3 A0@4 01@5 30@6", "a v1 1 6 idle@70000", "b v2 1 0 01@1 2F@2"])
