@@ -58,3 +58,90 @@ test "a stage takes as long as it did in its slowest pass, wherever the restarts
     expect (times.get(code) else 0) == totals.max()
   }
 }
+
+type Pass = List<Visit> where it.size <= 5
+type Copies = Int where 1 <= it <= 6
+
+// Some boots that all went the same way.
+data Batch { first: Pass, later: Pass?, copies: Copies }
+
+// It has enough boots to compare, and up to six that differ from the rest.
+data Sample { usual: Batch, odd: Batch? }
+
+fn Batch.boot(self) -> Boot {
+  boot_of(if @later is some(later) { [@first, later] } else { [@first] })
+}
+
+fn Sample.boots(self) -> List<Boot> {
+  usual = List.filled(4 + @usual.copies, @usual.boot())
+  if @odd is some(odd) { usual + List.filled(odd.copies, odd.boot()) } else { usual }
+}
+
+// Adds the code 77 halfway between each chosen checkpoint and the one before it.
+fn with_new_code(original: Boot, places: [Bool]) -> Boot {
+  var steps = List<boots.Step>(), last_at = 0
+  for index, step in original.steps {
+    if step is :checkpoint(code, at) {
+      if code != 0x01 and places.get(index) == true {
+        steps.push(:checkpoint(0x77, (last_at + at) / 2))
+      }
+
+      last_at = at
+    }
+
+    steps.push(step)
+  }
+
+  Boot { ..original, steps }
+}
+
+test "a stage code that only one firmware sends never changes how the two compare" (
+  one: Sample,
+  other: Sample,
+  places: List<Bool>,
+) {
+  changed = one.boots().map(it => with_new_code(it, places))
+  expect compare(other.boots(), changed) == compare(other.boots(), one.boots())
+  expect compare(changed, other.boots()) == compare(one.boots(), other.boots())
+}
+
+// A slow, plain version, written from the rules. It's none if the boot never was in that stage.
+fn plain_time(one: Boot, stage: Code, stages: [Code]) -> Int? {
+  var by_pass = Map<Int, Int>()
+  for index, step in one.steps {
+    :checkpoint(_, ended) = step else continue
+    earlier = one.steps[..index]
+    some(:checkpoint(_, began)) = earlier.last_where(it => it is not :restart) else continue
+    owner = earlier.find_last_where(it => stages.any(code => it.code() == code)) else continue
+    if earlier[owner].code() == stage {
+      by_pass.get_or_insert(earlier[..owner].count(it => it is :restart), 0) += ended - began
+    }
+  }
+
+  by_pass.values().max()
+}
+
+fn plain_median(sample: [Boot], stage: Code, stages: [Code]) -> Int {
+  times = sample.filter_map(one => plain_time(one, stage, stages)).sorted()
+  times[times.size / 2]
+}
+
+test "all of a boot's time goes to the codes that five boots in each sample have" (
+  one: Sample,
+  other: Sample,
+) {
+  earlier = one.boots()
+  later = other.boots()
+  codes: List<Code> = [1, 2, 3, 4, 5]
+  stages =
+    codes.filter(code => [earlier, later].all(side => side.count(it => it.codes().has(code)) >= 5))
+  changes = stages.map(stage => Slowdown {
+    stage,
+    before_ms: plain_median(earlier, stage, stages),
+    after_ms: plain_median(later, stage, stages),
+  })
+
+  expect compare(earlier, later).sorted_by(it => it.stage) == changes.filter(
+    it => it.after_ms >= it.before_ms + 10 and 5 * it.after_ms >= 6 * it.before_ms
+  )
+}
