@@ -34,6 +34,7 @@ The owner has settled these, and README.md gives the limits that follow:
 11. A baseline only regroups failures. Each failed boot in the window is still counted exactly once.
 12. Asking with a baseline changes nothing that's saved, and no later answer.
 13. A restart code from a board that's been quiet for the hang limit never changes its hung boot.
+14. A stage code that only one of two firmwares sends never changes how SLOWER compares them.
 
 ## Other rules
 - A boot is complete if it has no gap. One that may be the second half of a declared restart begins
@@ -80,9 +81,9 @@ The owner has settled these, and README.md gives the limits that follow:
 - GROUP's `end` lines go by size, then by the lower code, then hung before reset. Its boards go by the
   highest rate before rounding, then the larger `of`, then name. One whose `of` is 0 has no line, even
   if it has unknown boots.
-- A stage lasts from its code to the next. Its repeats are added up between declared restarts, and the
-  longest total counts. It's slower on a board if its median is up by both 20% and 10 ms, between two
-  samples of 5 to 20 of that board's complete, successful boots.
+- A stage lasts from its code to the next stage's, even across a declared restart, or to the boot's end.
+  Its repeats are added up by the pass that they began in, and the longest total counts. It's slower on
+  a board if its median is up by both 20% and 10 ms between the two samples.
 - A boot of over 4,096 steps counts as hung until it succeeds. It keeps those steps, a gap and its last,
   and counts all its declared restarts.
 - A model learns no new orderings past 500,000 pairs (about 1,000 codes), but still unlearns them. Whole

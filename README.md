@@ -106,6 +106,11 @@ Only v2's boots are counted. Give `GROUP` the same options to open that group, a
 What one of v2's own complete, successful boots did is still never a departure. So once v2 has booted
 without 20, it's no longer said to skip 20, and a code that it has booted with isn't unfamiliar.
 
+`SLOWER` compares each board with itself, on two samples of its complete, successful boots. With a
+baseline, those are its latest 20 on each firmware. Without one, they're its earliest 20 and its latest
+20, or half each if it has fewer than 40. A code begins a stage only if at least 5 boots in each sample
+have it. Any other code's time counts toward the stage before it, if there is one.
+
 ## Limits
 - A declared restart that outlasts `--hang-after` is called a hang, so raise that if restarts are slow.
   One that brings new firmware also ends the boot. The next boot begins with a gap, and isn't learned from.

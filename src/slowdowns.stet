@@ -16,9 +16,10 @@ pub fn Slowdown.extra_ms(self) -> Int { @after_ms - @before_ms }
 
 // Both lists are complete, successful boots of one board.
 pub fn compare(earlier: [Boot], later: [Boot]) -> List<Slowdown> {
-  baseline = median_times(earlier)
+  stages = common_codes(earlier).intersection(common_codes(later))
+  baseline = median_times(earlier, stages)
   var found = List<Slowdown>()
-  for stage, after_ms in median_times(later) {
+  for stage, after_ms in median_times(later, stages) {
     before_ms = baseline.get(stage) else continue
     extra_ms = after_ms - before_ms
     if extra_ms >= min_ms and extra_ms * 100 >= before_ms * min_percent {
@@ -29,10 +30,20 @@ pub fn compare(earlier: [Boot], later: [Boot]) -> List<Slowdown> {
   found
 }
 
-fn median_times(sample: [Boot]) -> Map<Code, Int> {
+// The codes that enough of the boots have.
+fn common_codes(sample: [Boot]) -> Set<Code> {
+  var counts = Map<Code, Int>()
+  for boot in sample {
+    for code in Set.of(boot.codes()) { counts.increment(code) }
+  }
+
+  Set.of(counts.filter((_, count) => count >= min_samples).keys())
+}
+
+fn median_times(sample: [Boot], stages: Set<Code>) -> Map<Code, Int> {
   var times = Map<Code, List<Int>>(), medians = Map<Code, Int>()
   for boot in sample {
-    for stage, ms in stage_times(boot) { times.get_or_insert(stage, []).push(ms) }
+    for stage, ms in stage_times(boot, stages) { times.get_or_insert(stage, []).push(ms) }
   }
 
   for stage, samples in times {
@@ -42,17 +53,19 @@ fn median_times(sample: [Boot]) -> Map<Code, Int> {
   medians
 }
 
-// A stage lasts from its checkpoint to the next. Its repeats are added up, but only as far as a
-// declared restart, which would otherwise double it. The longest such total counts.
-fn stage_times(boot: Boot) -> Map<Code, Int> {
+// A stage lasts from its checkpoint to the next stage's, or to the boot's end. Its repeats are
+// added up, but only as far as a declared restart, which would otherwise double it. The longest
+// such total counts.
+fn stage_times(boot: Boot, stages: Set<Code>) -> Map<Code, Int> {
   var longest = Map<Code, Int>(), since_restart = Map<Code, Int>()
   var previous: (Code, Int)? = none, has_restarted = false
-  for step in boot.steps {
+  for index, step in boot.steps {
     :checkpoint(code, at) = step else {
       has_restarted = true
       continue
     }
 
+    if not stages.has(code) and index < boot.steps.size - 1 { continue }
     if previous is some((stage, began)) {
       total = (since_restart.get(stage) else 0) + (at - began)
       since_restart[stage] = total

@@ -20,7 +20,8 @@ test "it takes five boots on each side, and most of them have to be slow" {
 }
 
 test "repeats add up, but a declared restart doesn't double a stage" {
-  times = stage_times(boot("01@0 10@5 10@15 2F@35 restart 01@135 10@140 A0@165"))
+  restarted = boot("01@0 10@5 10@15 2F@35 restart 01@135 10@140 A0@165")
+  times = stage_times(restarted, Set.of(restarted.codes()))
   expect times.map((stage, ms) => "{terms.code_text(stage)}={ms}") == ["01=5", "10=30", "2F=100"]
 }
 
@@ -28,6 +29,11 @@ test "a stage isn't slower for being the last before a declared restart" {
   plain = boot("01@0 30@100 A0@200")
   restarted = boot("01@0 2F@100 30@100 restart 01@200 30@300 A0@400")
   expect compare(List.filled(5, plain), List.filled(5, restarted)).is_empty()
+}
+
+test "the last stage still ends if the firmwares have different start and success codes" {
+  expect compare(taking([100; 5]), List.filled(5, boot("02@0 10@900 A1@1100")))
+    == [Slowdown { stage: 0x10, before_ms: 100, after_ms: 200 }]
 }
 
 // A pass through the firmware, from a start code to the next start or to success.
@@ -52,7 +58,7 @@ test "a stage takes as long as it did in its slowest pass, wherever the restarts
   rest: List<List<Visit>>,
 ) {
   passes = [first] + rest
-  times = stage_times(boot_of(passes))
+  times = stage_times(boot_of(passes), Set.of(boot_of(passes).codes()))
   for code in u16(2)..=5 {
     totals = passes.map(pass => pass.filter(visit => visit.code == code).sum(it => Int(it.ms)))
     expect (times.get(code) else 0) == totals.max()
