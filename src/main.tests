@@ -984,6 +984,19 @@ test "a delay behind a new checkpoint is seen without a baseline too" {
   })
 }
 
+test "SLOWER finds nothing until some board has enough good boots for both samples" {
+  with_rack(rack => {
+    rack.play("a", ["{normal} ".repeat(10)])
+    rack.play("a", ["{normal} ".repeat(4)], "v2")
+    rack.play("b", ["{normal} ".repeat(9)], "v2")
+    for command in ["SLOWER v2 v1", "SLOWER v2"] { expect ask(command) == "ERR not-found" }
+    expect ask("SLOWER v1") == "OK 0"
+
+    for board in ["a", "b"] { rack.play(board, [normal], "v2") }
+    for command in ["SLOWER v2 v1", "SLOWER v2", "SLOWER v1"] { expect ask(command) == "OK 0" }
+  })
+}
+
 test "a model, a hang and a declared restart all survive a power failure" {
   with_server(() => {
     emit(["a v1 1 0 01@1 10@2 30@3 A0@4 01@5 30@6", "a v1 1 6 idle@70000", "b v2 1 0 01@1 2F@2"])
