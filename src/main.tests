@@ -997,6 +997,32 @@ test "SLOWER finds nothing until some board has enough good boots for both sampl
   })
 }
 
+type BootCount = Int where 1 <= it <= 6
+data Stint { board: Bool, firmware: Bool, boots: BootCount, last: Course }
+type Stints = List<Stint> where it.size <= 8
+
+test "SLOWER only answers if it has compared some board with itself" (stints: Stints) {
+  with_rack(rack => {
+    var good = Map<(Bool, Bool), Int>()
+    for stint in stints {
+      played = "{normal} ".repeat(stint.boots) + stint.last.codes
+      rack.play("{stint.board}", [played], "{stint.firmware}")
+      good.get_or_insert((stint.board, stint.firmware), 0) += stint.boots
+        + Int(stint.last is :whole)
+    }
+
+    for firmware in [false, true] {
+      counts = [false, true].map(
+        board => (good.get((board, firmware)) else 0, good.get((board, not firmware)) else 0)
+      )
+      expect ask("SLOWER {firmware}")
+        == if counts.any(it => it.0 >= 10) { "OK 0" } else { "ERR not-found" }
+      expect ask("SLOWER {firmware} {not firmware}")
+        == if counts.any(it => it.0 >= 5 and it.1 >= 5) { "OK 0" } else { "ERR not-found" }
+    }
+  })
+}
+
 test "a model, a hang and a declared restart all survive a power failure" {
   with_server(() => {
     emit(["a v1 1 0 01@1 10@2 30@3 A0@4 01@5 30@6", "a v1 1 6 idle@70000", "b v2 1 0 01@1 2F@2"])
