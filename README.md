@@ -108,8 +108,11 @@ without 20, it's no longer said to skip 20, and a code that it has booted with i
 
 `SLOWER` compares each board with itself, on two samples of its complete, successful boots. With a
 baseline, those are its latest 20 on each firmware. Without one, they're its earliest 20 and its latest
-20, or half each if it has fewer than 40. A code begins a stage only if at least 5 boots in each sample
-have it. Any other code's time counts toward the stage before it, if there is one.
+20, or half each if it has fewer than 40. So a board needs 5 such boots on each firmware, or 10 without a
+baseline. If no board has enough, the reply is `ERR not-found`.
+
+A code begins a stage only if at least 5 boots in each sample have it. Any other code's time counts
+toward the stage before it, if there is one.
 
 ## Limits
 - A declared restart that outlasts `--hang-after` is called a hang, so raise that if restarts are slow.

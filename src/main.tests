@@ -950,13 +950,13 @@ fn five_boots(board: Str, firmware: Str, first: Int, ms: Int) -> Text {
 test "a board is compared with its own earlier boots, on the same firmware or another" {
   with_server(() => {
     emit([five_boots("a", "v1", 1, 100), five_boots("always-slow", "v1", 1, 800)])
-    expect ask("SLOWER v1") == "OK 0"
+    expect ask("SLOWER v1") == "ERR not-found"
 
     emit([five_boots("a", "v1", 6, 150), five_boots("always-slow", "v1", 6, 800)])
     expect ask("SLOWER v1") == "OK 1\nboards=1 worst=a:100->150ms stage 30 (PCIe scan)"
 
     emit([five_boots("a", "v2", 11, 200), five_boots("always-slow", "v2", 11, 990)])
-    expect ask("SLOWER v2") == "OK 0"
+    expect ask("SLOWER v2") == "ERR not-found"
     expect ask("SLOWER v2 v1")
       == "OK 1\nboards=2 worst=always-slow:800->990ms,a:150->200ms stage 30 (PCIe scan)"
     expect ask("SLOWER v2 v0") == "ERR not-found"

@@ -245,15 +245,18 @@ pub fn slower_stages(firmware: Name, baseline: Name, codes: Catalog) -> List<Tex
     fail NotFound {}
   }
 
-  var found = List<SlowBoard>()
+  var found = List<SlowBoard>(), has_compared = false
   for board in snapshot.boards.all().keys() {
     (earlier, later) = store.read_state(
       snapshot,
       state => state.samples(board, firmware, baseline, slowdowns.window),
     )
+    if slowdowns.can_compare(earlier, later) { has_compared = true }
     for slowdown in slowdowns.compare(earlier, later) { found.push(SlowBoard { board, slowdown }) }
     let_collector_run()
   }
+
+  if not has_compared { fail NotFound {} }
 
   found.sort_by_int(slow => -slow.slowdown.extra_ms())
   found.group_by(slow => slow.slowdown.stage).map((stage, slow_boards) => {

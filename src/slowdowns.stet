@@ -14,6 +14,10 @@ pub data Slowdown { stage: Code, before_ms: Int, after_ms: Int }
 
 pub fn Slowdown.extra_ms(self) -> Int { @after_ms - @before_ms }
 
+pub fn can_compare(earlier: [Boot], later: [Boot]) -> Bool {
+  earlier.size >= min_samples and later.size >= min_samples
+}
+
 // Both lists are complete, successful boots of one board.
 pub fn compare(earlier: [Boot], later: [Boot]) -> List<Slowdown> {
   stages = common_codes(earlier).intersection(common_codes(later))
