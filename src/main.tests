@@ -403,6 +403,28 @@ test "a restart is still declared just within the hang limit, or once a slow boo
   })
 }
 
+const resetting = "01 10 20"
+const lossy_reset = "01 lost 20"
+
+test "one lost checkpoint doesn't hide a reset loop" {
+  with_rack(rack => {
+    rack.play("b", [resetting, resetting, lossy_reset, resetting, resetting, normal])
+    expect ask("LOOPS v1") == "OK 1\nb#1 undeclared resets=4 last at 20"
+    expect ask_lines("BOOT b 3")[0].starts_with("b#3 v1 unknown ")
+    expect ask("FAILURES v1") == "OK 1\nboots=4 boards=1 after-gap=1 see=b#5 reset after 20"
+  })
+}
+
+test "unknown boots don't make, begin or end a loop, and a success still ends a run" {
+  with_rack(rack => {
+    rack.play("a", [resetting, lossy_reset, resetting, normal])
+    rack.play("b", [lossy_reset, resetting, lossy_reset, lossy_reset, resetting, resetting])
+    rack.play("b", ["01 10 lost", normal])
+    rack.play("c", [resetting, resetting, lossy_reset, normal, resetting, resetting, normal])
+    expect ask("LOOPS v1") == "OK 1\nb#2 undeclared resets=3 last at 20"
+  })
+}
+
 test "a group's examples are the five boards with the most boots in it" {
   with_rack(rack => {
     for board in "a b c d e f g".words() { rack.play(board, [normal]) }
