@@ -44,3 +44,36 @@ test "declared restarts are a loop once they're three more than is usual" {
   expect loops.longest_first()
     == [Loop { board: "b", kind: :declared, first_boot: 1, resets: 5, last_code: 0x01 }]
 }
+
+// So that loops are common, an outcome that's none is a reset.
+data Drawn { board: Bool, outcome: boots.Outcome?, is_in_window: Bool }
+
+test "a loop is three or more resets with only unknown boots between them" (drawn: List<Drawn>) {
+  since = Moment.epoch() + 1h
+  var loops = Loops([], Window { since }), expected = List<Loop>()
+  for side, own in drawn.group_by(it => it.board) {
+    board: Name = "{side}"
+
+    // Each boot's last code is its number.
+    played = List.filled_by(own.size, at => Boot {
+      ..boot("01 {(at + 1).hex(4)}", own[at].outcome else :reset, at + 1),
+      began: if own[at].is_in_window { since } else { Moment.epoch() },
+    })
+
+    for one in played.filter(it => it.outcome is not :succeeded) { loops.add(board, one) }
+    for stretch in played.split_where(it => it.outcome is not :reset | :unknown) {
+      run = stretch.filter(it => it.outcome is :reset)
+      if run.size < 3 or run.all(it => it.began < since) { continue }
+      last_code = u16(run[run.size - 1].number)
+      expected.push(Loop {
+        board,
+        kind: :undeclared,
+        first_boot: run[0].number,
+        resets: run.size,
+        last_code,
+      })
+    }
+  }
+
+  expect loops.longest_first() == expected.sorted_by(it => -it.resets)
+}

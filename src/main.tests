@@ -711,7 +711,10 @@ fn listed(items: [Text]) -> Text {
 fn plain_loops(played: [Played], chosen: [Played]) -> List<Text> {
   var lines = List<Text>()
   for board, own in played.group_by(it => it.board) {
-    for run in own.split_where(it => it.outcome is not :reset) {
+    for stretch in own.split_where(
+      it => it.firmware != "v1" or it.outcome is not :reset | :unknown
+    ) {
+      run = stretch.filter(it => it.outcome is :reset)
       if run.size >= 3 and run.any(it => chosen.has(it)) {
         lines.push("{board}#{run[0].number} undeclared resets={run.size} last at 30")
       }
