@@ -35,6 +35,7 @@ The owner has settled these, and README.md gives the limits that follow:
 12. Asking with a baseline changes nothing that's saved, and no later answer.
 13. A restart code from a board that's been quiet for the hang limit never changes its hung boot.
 14. A stage code that only one of two firmwares sends never changes how SLOWER compares them.
+15. An undeclared loop's `resets` counts only boots that are known to have reset.
 
 ## Other rules
 - A boot is complete if it has no gap. One that may be the second half of a declared restart begins
@@ -69,7 +70,8 @@ The owner has settled these, and README.md gives the limits that follow:
   restarts than is usual. That's the median over the firmware's complete, successful boots, the lower
   of the middle two if their count is even, and 0 if there are none.
 - A loop isn't a departure. One that succeeded is still learned from, and stays out of FAILURES.
-- An undeclared loop's boots are those that reset, so the one after them doesn't put it in a window.
+- `unknown` boots of the same firmware don't end a run of resets, but any other boot does. The loop's
+  boots are those that reset, and only they give its first boot, its last code and its place in a window.
 - Of two loops of equal length, one that succeeded comes first.
 - A boot's `began` is the collector's clock as it saves the boot's first checkpoint. That's about a
   second after the checkpoint came at most, or three after a gap, unless saving has fallen behind.

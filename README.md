@@ -123,6 +123,8 @@ toward the stage before it, if there is one.
 - List a power cycle's codes as `ignore`, or a hung boot seems to go on.
 - A board that goes quiet straight after a gap isn't called hung, so a hang is missed if its last
   datagram is lost. List the OS's codes as `ignore`, or after a gap one looks like a boot that hangs.
+- An `unknown` boot of the same firmware doesn't end a run of resets, or count in it. So a lost success
+  can join two runs into one loop.
 - A board's first boot is taken as whole, even if its adapter was plugged in during a declared restart.
 - Past about 1,000 different codes, a skip may show as a plain hang. Nothing is learned from a boot of
   over 4,096 steps.
@@ -206,6 +208,7 @@ Counting:
 - If a window is split in two at some time, each of its boots is in just one of the two.
 - A group's counts by ending add up to its boots, as do its counts by board. No rate is over 100%, and
   each is rounded to the nearest hundredth, with halves up.
+- An undeclared loop's `resets` counts only boots that are known to have reset.
 - A window never changes a loop that it lists.
 - The usual number of restarts is the median of the good boots' counts, or the lower of the middle two.
 
@@ -220,5 +223,7 @@ The rest is only tested. That includes:
 - That a model learns all it can, and nothing from another firmware. NOTES.md has its size limits.
 - That a firmware as its own baseline gets the same answer.
 - The wording and order of each reply, `GROUP`'s `of` and `unknown`, and what `FIRMWARES` counts.
-- Which loops are listed, and which stages are slower.
+- Which loops are listed, which stages are slower, and when `SLOWER` has too few boots.
+- That a stage code that only one of two firmwares sends doesn't change how `SLOWER` compares them.
+- How long reports take.
 - The limits on boards, firmwares and the size of a save, and recovery from crashes and disk faults.

@@ -14,8 +14,9 @@ pub type Loops {
   usual_restarts: Int,
   window: Window,
   found: List<Loop> = [],
-  run: Loop? = none,               // The latest run of resets, which may be too short to count.
+  run: Loop? = none,  // The latest run of resets, which may be too short to count.
   is_run_in_window: Bool = false,  // Whether any of its boots is.
+  run_end: Int = 0,  // The number of its last boot, or of the last unknown one that follows on.
 }
 
 // `good_boots[n]` is how many complete, successful boots made n declared restarts.
@@ -29,6 +30,15 @@ pub fn Loops.min_restarts(self) -> Int { @usual_restarts + min_resets }
 // Add the boots that didn't succeed by board and then by number. Successes can come in any order.
 // Add those outside the window too, since a loop that's partly in it is listed whole.
 pub fn Loops.add(edit self, board: Name, boot: Boot) {
+  // Only a boot that's known to have reset counts in a run, and an undeclared loop is such a run.
+  claim if boot.outcome is :reset {
+    @run is some(run) and (run.resets == 1 or (old @run)?.resets == run.resets - 1)
+  } else {
+    @run == old @run and @is_run_in_window == old @is_run_in_window
+  }
+
+  claim every found in @found { found.kind is :declared or (old self).has_met(found) }
+
   last_code = boot.codes().last() else panic("a boot begins with a checkpoint")
   single = Loop { board, kind: :undeclared, first_boot: boot.number, resets: 1, last_code }
   is_in_window = @window.has(boot.began)
@@ -36,8 +46,12 @@ pub fn Loops.add(edit self, board: Name, boot: Boot) {
     @found.push(Loop { ..single, kind: :declared, resets: boot.restarts() })
   }
 
+  // An unknown boot may have reset too, so it carries a run on without counting in it.
+  follows_run = @run is some(latest) and latest.board == board and boot.number == @run_end + 1
+  if follows_run and boot.outcome is :unknown { @run_end = boot.number }
   if boot.outcome is not :reset { return }
-  if edit @run is some(run) and run.board == board and run.first_boot + run.resets == boot.number {
+
+  if follows_run and edit @run is some(run) {
     run.resets += 1
     run.last_code = last_code
   } else {
@@ -45,13 +59,18 @@ pub fn Loops.add(edit self, board: Name, boot: Boot) {
     @run = single
   }
 
+  @run_end = boot.number
   if is_in_window { @is_run_in_window = true }
 }
 
 pub fn Loops.longest_first(take self) -> List<Loop> {
+  claim every found in result { (old self).has_met(found) }
+
   @end_run()
   @found.sorted_by(found => -found.resets)
 }
+
+spec fn Loops.has_met(self, found: Loop) -> Bool { @found.has(found) or @run == found }
 
 fn Loops.end_run(edit self) {
   if @run.take() is some(run) and run.resets >= min_resets and @is_run_in_window {
@@ -91,6 +110,7 @@ spec fn Loops.is_part_of(self, all: Loops) -> Bool {
     and all.is_run_in_window == (all.run is not none)
     and @usual_restarts == all.usual_restarts
     and @run == all.run
+    and @run_end == all.run_end
     and every found in @found { all.found.has(found) }
 }
 
