@@ -260,6 +260,8 @@ fn Progress.reach(
 
   if @reached.has(code) { return none }
 
+  proof order_index.a_code_in_turn_breaks_no_ordering(index, model, @marks, @reached, code)
+
   // These searches are slow, but they find a departure, so a boot only needs them once.
   if not index.is_in_turn(code, @marks) {
     for needed in model.required {

@@ -55,6 +55,25 @@ pub fn OrderIndex.is_in_turn(self, code: Code, marks: Bits) -> Bool {
   true
 }
 
+pub proof fn a_code_in_turn_breaks_no_ordering(
+  index: OrderIndex,
+  model: Model,
+  marks: Bits,
+  reached: Set<Code>,
+  code: Code,
+) {
+  require index.covers(model), index.matches(marks, reached)
+  claim if index.is_in_turn(code, marks) {
+    every needed in model.required { reached.has(needed) or not model.order.holds(needed, code) }
+  }
+
+  claim if index.is_in_turn(code, marks) {
+    every earlier: Code {
+      not (reached.has(earlier) and model.order.holds(code, earlier))
+    }
+  }
+}
+
 fn link(edit links: Map<Code, SparseBits>, codes: Set<Code>, from: Code, to: Code) {
   claim is_linked(links, codes, from, to)
   claim every a: Code, b: Code {
