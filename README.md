@@ -134,8 +134,8 @@ toward the stage before it, if there is one.
   takes 3 s at the limit of 100,000 firmwares.
 - `FAILURES` and `GROUP` take about 0.2 s for each million checkpoints that they judge, or twice that in
   later passes, however the failures differ and with or without a baseline. That's about 4 s for 20,000
-  failures of 1,000 codes. The largest models add about 0.2 s to a report, and as a baseline another
-  0.15 s and 45 MB.
+  failures of 1,000 codes. The largest models add about 0.15 s and 50 MB to a report, or 0.35 s and
+  70 MB with a baseline.
 
 Late datagrams can change a boot, and hide a hang, in three cases:
 - Two new sessions are taken in the order first heard. If that's wrong, the live one's next minute
@@ -225,5 +225,5 @@ The rest is only tested. That includes:
 - The wording and order of each reply, `GROUP`'s `of` and `unknown`, and what `FIRMWARES` counts.
 - Which loops are listed, which stages are slower, and when `SLOWER` has too few boots.
 - That a stage code that only one of two firmwares sends doesn't change how `SLOWER` compares them.
-- How long reports take.
+- How long reports take. The largest test of that is slow/retries.sh, which is run by hand.
 - The limits on boards, firmwares and the size of a save, and recovery from crashes and disk faults.

@@ -14,9 +14,9 @@ pub type Loops {
   usual_restarts: Int,
   window: Window,
   found: List<Loop> = [],
-  run: Loop? = none,  // The latest run of resets, which may be too short to count.
+  run: Loop? = none,               // The latest run of resets, which may be too short to count.
   is_run_in_window: Bool = false,  // Whether any of its boots is.
-  run_end: Int = 0,  // The number of its last boot, or of the last unknown one that follows on.
+  run_end: Int = 0,                // The number of its last boot, counting unknown ones.
 }
 
 // `good_boots[n]` is how many complete, successful boots made n declared restarts.
