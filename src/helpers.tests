@@ -5,7 +5,7 @@ import ./divider { Lab }
 import ./models { Model, Models }
 import ./terms
 
-pub const codes = "01 start\n2F restart\nA0 success\nE5 ignore\n30 stage PCIe scan"
+pub const codes = "01 start\n2F restart\nA0 success\nE5 ignore"
 
 pub fn lab() -> Lab {
   Lab { catalog: catalog.parse(codes) catch _ { panic("the codes are valid") }, hang_after: 60s }

@@ -10,6 +10,8 @@ with scenarios
 
 const arguments = ["--listen", "127.0.0.1:8090", "--adapters", "127.0.0.1:8091", "--codes", "codes"]
 
+const described_codes = "{helpers.codes}\n30 stage PCIe scan"
+
 fn with_server(scenario: fn(), codes: Str = helpers.codes) {
   scenarios.run(main, settings: arguments, files: [("codes", codes)], () => {
     udp_connect_to("adapter", 8091)
@@ -66,7 +68,7 @@ test "a shutdown saves what has been received" {
 }
 
 test "reordered and repeated datagrams make one whole boot, across a declared restart" {
-  with_server(() => {
+  with_server(codes: described_codes, () => {
     emit(["a v1 1 3 30@140 A0@190", "a v1 1 0 01@100 2F@110", "a v1 1 0 01@100 2F@110"])
     emit(["a v1 1 2 01@130"])
     expect without_dates(ask("BOOT a 1")) == """
@@ -104,7 +106,7 @@ test "a silent adapter isn't a hung board, but a heartbeat shows one" {
 }
 
 test "each firmware learns from its own complete, successful boots, on any board" {
-  with_server(() => {
+  with_server(codes: described_codes, () => {
     emit([
       "a v1 1 0 01@1 10@2 20@3 30@4 A0@5",
       "b v1 1 0 01@1 20@2 10@3 15@4 30@5 30@6 A0@7",
@@ -135,7 +137,7 @@ test "each firmware learns from its own complete, successful boots, on any board
 }
 
 test "failures are grouped by first departure, and regrouped as more is learned" {
-  with_server(() => {
+  with_server(codes: described_codes, () => {
     emit([
       "a v1 1 0 01@1 30@2 01@3 30@9 01@70000 10@70001 30@70002 A0@70003",
       "b v1 1 0 01@1 30@2",
@@ -164,7 +166,7 @@ test "failures are grouped by first departure, and regrouped as more is learned"
 }
 
 test "the second half of a slow declared restart isn't learned from, or said to skip the first" {
-  with_server(() => {
+  with_server(codes: described_codes, () => {
     emit([
       "a v1 1 0 01@1 10@2 20@3 2F@4 01@5 30@6 A0@7",
       "b v1 1 0 01@1 10@2 20@3 2F@4 01@61000 30@61001 01@61002",
@@ -216,27 +218,21 @@ fn Rack.play(edit self, board: Str, boots: [Str], firmware: Str = "v1") {
   wait(4s)
 }
 
-// Plays all of board b's boots.
-fn play(boots: [Str]) {
-  var rack = Rack {}
-  rack.play("b", boots)
-}
-
 const first_pass = "01 10 15 20 2F"
-const good_boot = "01 10 15 20 2F 01 10 15 20 30 A0"
+const good_two_pass_boot = "{first_pass} 01 10 15 20 30 A0"
 
 test "a skip after a declared restart isn't a plain hang" {
-  with_server(() => {
-    play([good_boot, "{first_pass} 01 10 20 hang"])
+  with_rack(rack => {
+    rack.play("b", [good_two_pass_boot, "{first_pass} 01 10 20 hang"])
     expect ask("FAILURES v1")
       == "OK 1\nboots=1 boards=1 after-gap=0 see=b#2 skipped 15 after a restart"
   })
 }
 
 test "a later pass can be out of order, and a plain hang is the same in any pass" {
-  with_server(() => {
-    play([
-      good_boot,
+  with_rack(rack => {
+    rack.play("b", [
+      good_two_pass_boot,
       "{first_pass} 01 15 10 20 hang",
       "{first_pass} 01 10 15 20 hang",
       "01 10 15 20 hang",
@@ -250,9 +246,9 @@ test "a later pass can be out of order, and a plain hang is the same in any pass
 }
 
 test "a code that one good later pass lacks is still required of the first pass" {
-  with_server(() => {
-    good_boots: List<Text> = [good_boot, "{first_pass} 01 10 20 30 A0", good_boot]
-    play([good_boots.join(" "), "{first_pass} 01 10 20 hang", "01 10 20 hang"])
+  with_rack(rack => {
+    good_boots: List<Text> = [good_two_pass_boot, "{first_pass} 01 10 20 30 A0", good_two_pass_boot]
+    rack.play("b", [good_boots.join(" "), "{first_pass} 01 10 20 hang", "01 10 20 hang"])
     expect ask("FAILURES v1") == """
       OK 2
       boots=1 boards=1 after-gap=0 see=b#4 hung after 20
@@ -262,18 +258,18 @@ test "a code that one good later pass lacks is still required of the first pass"
 }
 
 test "a departure of the whole boot stands over one of its pass at the same checkpoint" {
-  with_server(() => {
-    play(["01 10 20 2F 01 10 20 30 40 A0", "01 10 20 2F 01 10 20 40 hang"])
+  with_rack(codes: described_codes, rack => {
+    rack.play("b", ["01 10 20 2F 01 10 20 30 40 A0", "01 10 20 2F 01 10 20 40 hang"])
     expect ask("FAILURES v1") == "OK 1\nboots=1 boards=1 after-gap=0 see=b#2 skipped 30 (PCIe scan)"
   })
 }
 
 test "a checkpoint that's lost from a later pass isn't called skipped" {
-  with_server(() => {
-    play([
-      good_boot,
+  with_rack(rack => {
+    rack.play("b", [
+      good_two_pass_boot,
       "{first_pass} 01 10 lost 20 hang",
-      good_boot,
+      good_two_pass_boot,
       "{first_pass} 01 10 20 lost 30 hang",
     ])
     expect ask("FAILURES v1") == """
@@ -292,7 +288,7 @@ test "a report counts every failure, over several pages" {
 }
 
 test "loops are reported while they're still going" {
-  with_server(() => {
+  with_server(codes: described_codes, () => {
     emit(["a v1 1 0{" 01@1 30@1".repeat(6)}", "b v1 1 0{" 01@1 2F@1".repeat(4)}"])
     expect ask("LOOPS v1") == """
       OK 2
@@ -312,8 +308,13 @@ test "a declared loop's resets are all counted, even once the boot is too long t
 fn restarting(restarts: Size, last_pass: Str) -> Text { "01 10 2F ".repeat(restarts) + last_pass }
 
 test "one lucky boot doesn't hide later loops, and is a loop itself" {
-  with_server(() => {
-    play(["01 10 A0", "01 10 A0", restarting(20, "01 10 A0"), restarting(5, "01 10 hang")])
+  with_rack(rack => {
+    rack.play("b", [
+      "01 10 A0",
+      "01 10 A0",
+      restarting(20, "01 10 A0"),
+      restarting(5, "01 10 hang"),
+    ])
     expect ask("LOOPS v1")
       == "OK 2\nb#3 declared resets=20 last at A0\nb#4 declared resets=5 last at 10"
     expect ask("FAILURES v1") == "OK 1\nboots=1 boards=1 after-gap=0 see=b#4 hung after 10"
@@ -321,8 +322,8 @@ test "one lucky boot doesn't hide later loops, and is a loop itself" {
 }
 
 test "the usual number of restarts is the lower of the middle two" {
-  with_server(() => {
-    play([[1, 2, 4, 5].map(restarts => restarting(restarts, "01 10 A0")).join(" ")])
+  with_rack(rack => {
+    rack.play("b", [[1, 2, 4, 5].map(restarts => restarting(restarts, "01 10 A0")).join(" ")])
     expect ask("LOOPS v1") == "OK 1\nb#4 declared resets=5 last at A0"
   })
 }
@@ -358,18 +359,20 @@ test "the declared loops are the boots with three more restarts than the median"
     }
   }
 
-  with_server(() => {
-    play([night.map(((restarts, ending)) => restarting(restarts, ending.last_pass)).join(" ")])
+  with_rack(rack => {
+    rack.play("b", [
+      night.map(((restarts, ending)) => restarting(restarts, ending.last_pass)).join(" "),
+    ])
     expect ask("LOOPS v1").lines()[1..].sorted().join(", ") == expected.join(", ")
   })
 }
 
-const normal = "01 10 20 30 40 A0"
+const good_boot = "01 10 20 30 40 A0"
 const skip = "01 10 30 hang"
 
-// The codes have no descriptions here.
-fn with_rack(scenario: fn(edit Rack)) {
-  with_server(codes: "01 start\n2F restart\nA0 success", () => {
+// Use this to write whole boots, and `with_server` where the datagrams themselves matter.
+fn with_rack(scenario: fn(edit Rack), codes: Str = helpers.codes) {
+  with_server(codes: codes, () => {
     var rack = Rack {}
     scenario(edit rack)
   })
@@ -378,26 +381,26 @@ fn with_rack(scenario: fn(edit Rack)) {
 test "a watchdog's restart leaves the hang as it was, and nothing is learned from it" {
   quiet = each("hang", "+60000")
   with_rack(rack => {
-    rack.play("b", [normal, "01 10 77", quiet, "2F", normal])
+    rack.play("b", [good_boot, "01 10 77", quiet, "2F", good_boot])
     expect ask("FAILURES v1") == "OK 1\nboots=1 boards=1 after-gap=0 see=b#2 unfamiliar 77"
     expect ask("FIRMWARES") == "OK 1\nv1 succeeded=2 learned=1 hung=1 reset=0 unknown=0"
     expect without_dates(ask("BOOT b 2"))
       == "OK 4\nb#2 v1 hung restarts=0 gaps=0\n0ms 01\n10ms 10\n20ms 77"
     expect ask_lines("BOOT b 3")[0].starts_with("b#3 v1 succeeded restarts=0 gaps=1 ")
-    expect ask_lines("MODEL v1") == normal.words().map(code => "required once {code}")
+    expect ask_lines("MODEL v1") == good_boot.words().map(code => "required once {code}")
   })
 }
 
 test "each hang that a watchdog ends is a failure" {
   with_rack(rack => {
-    rack.play("b", [normal, "01 10 20 hang 2F 01 10 20 hang 2F", normal])
+    rack.play("b", [good_boot, "01 10 20 hang 2F 01 10 20 hang 2F", good_boot])
     expect ask("FAILURES v1") == "OK 1\nboots=2 boards=1 after-gap=1 see=b#3 hung after 20"
   })
 }
 
 test "a restart is still declared just within the hang limit, or once a slow boot has gone on" {
   with_rack(rack => {
-    rack.play("b", ["01 10 20 +59999 2F", normal, "01 10 20 hang 30 2F", normal])
+    rack.play("b", ["01 10 20 +59999 2F", good_boot, "01 10 20 hang 30 2F", good_boot])
     expect without_dates(ask("BOOTS b"))
       == "OK 2\nb#2 v1 succeeded restarts=1 gaps=0\nb#1 v1 succeeded restarts=1 gaps=0"
   })
@@ -408,7 +411,7 @@ const lossy_reset = "01 lost 20"
 
 test "one lost checkpoint doesn't hide a reset loop" {
   with_rack(rack => {
-    rack.play("b", [resetting, resetting, lossy_reset, resetting, resetting, normal])
+    rack.play("b", [resetting, resetting, lossy_reset, resetting, resetting, good_boot])
     expect ask("LOOPS v1") == "OK 1\nb#1 undeclared resets=4 last at 20"
     expect ask_lines("BOOT b 3")[0].starts_with("b#3 v1 unknown ")
     expect ask("FAILURES v1") == "OK 1\nboots=4 boards=1 after-gap=1 see=b#5 reset after 20"
@@ -417,17 +420,17 @@ test "one lost checkpoint doesn't hide a reset loop" {
 
 test "unknown boots don't make, begin or end a loop, and a success still ends a run" {
   with_rack(rack => {
-    rack.play("a", [resetting, lossy_reset, resetting, normal])
+    rack.play("a", [resetting, lossy_reset, resetting, good_boot])
     rack.play("b", [lossy_reset, resetting, lossy_reset, lossy_reset, resetting, resetting])
-    rack.play("b", ["01 10 lost", normal])
-    rack.play("c", [resetting, resetting, lossy_reset, normal, resetting, resetting, normal])
+    rack.play("b", ["01 10 lost", good_boot])
+    rack.play("c", [resetting, resetting, lossy_reset, good_boot, resetting, resetting, good_boot])
     expect ask("LOOPS v1") == "OK 1\nb#2 undeclared resets=3 last at 20"
   })
 }
 
 test "a group's examples are the five boards with the most boots in it" {
   with_rack(rack => {
-    for board in "a b c d e f g".words() { rack.play(board, [normal]) }
+    for board in "a b c d e f g".words() { rack.play(board, [good_boot]) }
     for board in "a b c d e f f g g g g g g g".words() { rack.play(board, [skip]) }
     expect ask("FAILURES v1")
       == "OK 1\nboots=14 boards=7 after-gap=0 see=g#8,f#3,a#2,b#2,c#2 skipped 20"
@@ -445,10 +448,10 @@ test "a group's examples are the five boards with the most boots in it" {
 
 test "a group opens to show how its boots ended, and every board's rate" {
   with_rack(rack => {
-    rack.play("a", [normal, normal, skip])
-    rack.play("b", [normal, skip, "01 10 30 40 hang", skip, "01 10 20 hang"])
-    rack.play("c", [normal])
-    rack.play("d", [normal, normal])
+    rack.play("a", [good_boot, good_boot, skip])
+    rack.play("b", [good_boot, skip, "01 10 30 40 hang", skip, "01 10 20 hang"])
+    rack.play("c", [good_boot])
+    rack.play("d", [good_boot, good_boot])
 
     for boot in ["a 1", "a 4", "e 1"] { expect ask("GROUP {boot}") == "ERR not-found" }
     for boot in ["a 3", "b 3"] {
@@ -468,9 +471,9 @@ test "a group opens to show how its boots ended, and every board's rate" {
 
 test "a rate counts boots with gaps, but not those that are unknown, booting or on other firmware" {
   with_rack(rack => {
-    rack.play("a", ["{normal} ".repeat(30), "01 10 lost 30 40 A0", "01 10 lost lost lost lost"])
+    rack.play("a", ["{good_boot} ".repeat(30), "01 10 lost 30 40 A0", "01 10 lost lost lost lost"])
     rack.play("a", ["01 10 20 hang", "01 10"])
-    rack.play("b", [normal], "v2")
+    rack.play("b", [good_boot], "v2")
 
     for number in [32, 34] { expect ask("GROUP a {number}") == "ERR not-found" }
     expect ask("GROUP a 33") == """
@@ -483,8 +486,15 @@ test "a rate counts boots with gaps, but not those that are unknown, booting or 
 }
 
 test "a group's ends go by size, then by code, and then hung before reset" {
-  with_server(() => {
-    play([normal, "01 20 30", "01 20 30 hang", "01 20", "01 20 30 40 ".repeat(2), normal])
+  with_rack(codes: described_codes, rack => {
+    rack.play("b", [
+      good_boot,
+      "01 20 30",
+      "01 20 30 hang",
+      "01 20",
+      "01 20 30 40 ".repeat(2),
+      good_boot,
+    ])
     expect ask("GROUP b 2").lines()[2..6].join("\n") == """
       end boots=2 reset after 40
       end boots=1 reset after 20
@@ -507,7 +517,7 @@ fn began(board: Str, number: Int) -> Text {
 
 test "a window chooses the failures, however its time is written" {
   with_rack(rack => {
-    rack.play("a", [normal, skip, skip])
+    rack.play("a", [good_boot, skip, skip])
     split = quiet_time()
     rack.play("b", [skip, "01 10 30 01"])
 
@@ -530,10 +540,10 @@ test "a window chooses the failures, however its time is written" {
 
 test "a loop is listed whole in each window that it touches, but its failures are split" {
   with_rack(rack => {
-    rack.play("a", [normal, "01 10 01 10"])
+    rack.play("a", [good_boot, "01 10 01 10"])
     rack.play("b", ["01 10"])
     split = quiet_time()
-    rack.play("a", ["01 10", normal])
+    rack.play("a", ["01 10", good_boot])
     rack.play("b", ["20 hang"])
 
     for bound in ["since", "until"] {
@@ -563,10 +573,10 @@ test "the usual number of restarts comes from all the good boots, whatever the w
 
 test "a window leaves out an old fault, and a firmware that has no boot in it" {
   with_rack(rack => {
-    rack.play("a", [normal, skip])
-    rack.play("b", [normal], "v0")
+    rack.play("a", [good_boot, skip])
+    rack.play("b", [good_boot], "v0")
     split = quiet_time()
-    rack.play("a", [normal, normal])
+    rack.play("a", [good_boot, good_boot])
 
     for firmware in ["v1", "v0"] { expect ask("FAILURES {firmware} since={split}") == "OK 0" }
     expect ask("FIRMWARES since={split}")
@@ -595,7 +605,7 @@ test "an open boot puts its firmware in the window where it began" {
 
 test "a bad window is a bad command, and a good one doesn't hide an unknown firmware" {
   with_rack(rack => {
-    rack.play("a", [normal])
+    rack.play("a", [good_boot])
     time = quiet_time()
     expect ask("FAILURES v9 since={time}") == "ERR not-found"
     expect ask("FIRMWARES until=2020-01-02T00:00:00Z since=2020-01-01T00:00:00Z") == "OK 0"
@@ -780,7 +790,7 @@ test "the reports on any window agree with plain versions" (trial: Trial) {
 test "a boot that began just on a bound is counted after it, and not before" {
   with_rack(rack => {
     rack.play("a", [skip])
-    rack.play("a", [normal])
+    rack.play("a", [good_boot])
     split = began("a", 2)
     expect ask("FIRMWARES until={split}")
       .ends_with("succeeded=0 learned=0 hung=1 reset=0 unknown=0")
@@ -797,7 +807,7 @@ test "a boot that began just on a bound is counted after it, and not before" {
 
 test "a baseline shows what a firmware that never booted skipped, and teaches it nothing" {
   with_rack(rack => {
-    rack.play("a", [normal, skip])
+    rack.play("a", [good_boot, skip])
     rack.play("b", [skip, skip], "v2")
     rack.play("c", ["01 10 30 40 hang"], "v2")
 
@@ -823,7 +833,7 @@ test "a baseline shows what a firmware that never booted skipped, and teaches it
 
 test "a baseline shows which codes are familiar, which may repeat and which come first" {
   with_rack(rack => {
-    rack.play("a", [normal])
+    rack.play("a", [good_boot])
     rack.play("b", ["01 10 77 hang ".repeat(4), "01 10 10 hang ".repeat(3)], "v2")
     rack.play("b", ["01 10 30 20 hang ".repeat(2), "01 10 20 hang"], "v2")
     expect ask("FAILURES v2 baseline=v1") == """
@@ -851,7 +861,7 @@ test "a baseline shows what later passes do, and calls no lost checkpoint skippe
 
 test "a code that's optional on the baseline isn't skipped, and a firmware can be its own" {
   with_rack(rack => {
-    rack.play("a", [normal, "01 10 20 25 30 40 A0"])
+    rack.play("a", [good_boot, "01 10 20 25 30 40 A0"])
     rack.play("b", ["01 10 20 25 30 40 A0", "01 10 20 30 hang"], "v2")
     for command in ["FAILURES v2", "FAILURES v2 baseline=v2"] {
       expect ask(command) == "OK 1\nboots=1 boards=1 after-gap=0 see=b#2 skipped 25"
@@ -864,7 +874,7 @@ test "a code that's optional on the baseline isn't skipped, and a firmware can b
 
 test "a baseline's good boots all count, whatever the window" {
   with_rack(rack => {
-    rack.play("a", [normal])
+    rack.play("a", [good_boot])
     rack.play("b", [skip, skip], "v2")
     split = quiet_time()
     rack.play("b", [skip], "v2")
@@ -889,7 +899,7 @@ test "a baseline's good boots all count, whatever the window" {
 
 test "a baseline has to have a complete, successful boot, and be named once where it's allowed" {
   with_rack(rack => {
-    rack.play("a", [normal, skip])
+    rack.play("a", [good_boot, skip])
     rack.play("b", [skip], "v2")
     rack.play("c", ["01 10 lost 30 40 A0"], "lossy")
 
@@ -924,7 +934,8 @@ test "a baseline has to have a complete, successful boot, and be named once wher
 
 test "a board's boots on the baseline are in none of its counts" {
   with_rack(rack => {
-    rack.play("a", [normal, skip, "01 10"])  // The new firmware leaves the last of these unknown.
+    // The new firmware leaves the last of these unknown.
+    rack.play("a", [good_boot, skip, "01 10"])
     rack.play("a", [skip], "v2")
     expect ask("GROUP a 2").ends_with("of=2 rate=50.00% unknown=1 see=2")
     expect ask("GROUP a 4 baseline=v1") == """
@@ -938,7 +949,7 @@ test "a board's boots on the baseline are in none of its counts" {
 
 test "a baseline stops blaming a skip once a complete boot of the firmware has made it" {
   with_rack(rack => {
-    rack.play("a", [normal])
+    rack.play("a", [good_boot])
     rack.play("b", [skip, "01 10 30 lost A0"], "v2")
     expect ask("FAILURES v2 baseline=v1") == "OK 1\nboots=1 boards=1 after-gap=0 see=b#1 skipped 20"
 
@@ -952,7 +963,7 @@ test "a command has room for every option at its longest, and a name may have an
   with_rack(rack => {
     board = "b".repeat(64)
     baseline = "v=".repeat(32)
-    rack.play("a", [normal], baseline)
+    rack.play("a", [good_boot], baseline)
     rack.play(board, [skip], "v2")
 
     window = "since=0001-01-01T00:00:00.000000001+08:00 until=9999-01-01T00:00:00.000000001+08:00"
@@ -973,7 +984,7 @@ fn five_boots(board: Str, firmware: Str, first: Int, ms: Int) -> Text {
 }
 
 test "a board is compared with its own earlier boots, on the same firmware or another" {
-  with_server(() => {
+  with_server(codes: described_codes, () => {
     emit([five_boots("a", "v1", 1, 100), five_boots("always-slow", "v1", 1, 800)])
     expect ask("SLOWER v1") == "ERR not-found"
 
@@ -988,15 +999,16 @@ test "a board is compared with its own earlier boots, on the same firmware or an
   })
 }
 
-const quick = "01 10 20 +500 30 40 A0 "
+fn good_boot_taking(ms_in_20: Int) -> Text { "01 10 20 +{ms_in_20} 30 40 A0 " }
+
 const slow_behind_25 = "01 10 20 25 +5000 30 40 A0 "
 const slower_20 = "OK 1\nboards=1 worst=b:500->5010ms stage 20"
 
 test "a delay behind a new checkpoint is seen, and dropping that checkpoint isn't one" {
   with_rack(rack => {
-    rack.play("b", [quick.repeat(10)])
+    rack.play("b", [good_boot_taking(500).repeat(10)])
     rack.play("b", [slow_behind_25.repeat(10)], "v2")
-    rack.play("b", ["01 10 20 +5010 30 40 A0 ".repeat(10)], "v3")
+    rack.play("b", [good_boot_taking(5010).repeat(10)], "v3")
     for command in ["SLOWER v2 v1", "SLOWER v3 v1"] { expect ask(command) == slower_20 }
     expect ask("SLOWER v3 v2") == "OK 0"
   })
@@ -1004,20 +1016,20 @@ test "a delay behind a new checkpoint is seen, and dropping that checkpoint isn'
 
 test "a delay behind a new checkpoint is seen without a baseline too" {
   with_rack(rack => {
-    rack.play("b", [quick.repeat(10), slow_behind_25.repeat(10)])
+    rack.play("b", [good_boot_taking(500).repeat(10), slow_behind_25.repeat(10)])
     expect ask("SLOWER v1") == slower_20
   })
 }
 
 test "SLOWER finds nothing until some board has enough good boots for both samples" {
   with_rack(rack => {
-    rack.play("a", ["{normal} ".repeat(10)])
-    rack.play("a", ["{normal} ".repeat(4)], "v2")
-    rack.play("b", ["{normal} ".repeat(9)], "v2")
+    rack.play("a", ["{good_boot} ".repeat(10)])
+    rack.play("a", ["{good_boot} ".repeat(4)], "v2")
+    rack.play("b", ["{good_boot} ".repeat(9)], "v2")
     for command in ["SLOWER v2 v1", "SLOWER v2"] { expect ask(command) == "ERR not-found" }
     expect ask("SLOWER v1") == "OK 0"
 
-    for board in ["a", "b"] { rack.play(board, [normal], "v2") }
+    for board in ["a", "b"] { rack.play(board, [good_boot], "v2") }
     for command in ["SLOWER v2 v1", "SLOWER v2", "SLOWER v1"] { expect ask(command) == "OK 0" }
   })
 }
@@ -1030,7 +1042,7 @@ test "SLOWER only answers if it has compared some board with itself" (stints: St
   with_rack(rack => {
     var good = Map<(Bool, Bool), Int>()
     for stint in stints {
-      played = "{normal} ".repeat(stint.boots) + stint.last.codes
+      played = "{good_boot} ".repeat(stint.boots) + stint.last.codes
       rack.play("{stint.board}", [played], "{stint.firmware}")
       good.get_or_insert((stint.board, stint.firmware), 0) += stint.boots
         + Int(stint.last is :whole)
@@ -1141,7 +1153,7 @@ test "adapters and engineers can all act at once" {
 
 test "engineers who ask at once, with different baselines, each get their own answer" {
   with_rack(rack => {
-    rack.play("a", [normal])
+    rack.play("a", [good_boot])
     rack.play("a", ["01 10 20 A0"], "v0")
     rack.play("b", [skip], "v2")
     questions: List<(Text, Text)> = [
