@@ -5,35 +5,20 @@ import server/scenarios {
 }
 import ./boots { Outcome }
 import ./helpers
+import ./scenes/rig {
+  ask, ask_lines, described_codes, emit, good_boot, quiet_time, restarting, skip, with_rack,
+  without_dates, Course,
+}
 
 with scenarios
 
 const arguments = ["--listen", "127.0.0.1:8090", "--adapters", "127.0.0.1:8091", "--codes", "codes"]
 
-const described_codes = "{helpers.codes}\n30 stage PCIe scan"
-
-fn with_server(scenario: fn(), codes: Str = helpers.codes) {
+pub fn with_server(scenario: fn(), codes: Str = helpers.codes) {
   scenarios.run(main, settings: arguments, files: [("codes", codes)], () => {
     udp_connect_to("adapter", 8091)
     scenario()
   })
-}
-
-// Sends datagrams, and waits until the collector has had time to save them.
-fn emit(datagrams: [Str]) {
-  for text in datagrams { _ = write_bytes("adapter", "BCC1 {text}", 1ms) }
-  wait(1100ms)
-}
-
-// Sends a command on a new connection, and returns the reply.
-fn ask(command: Str) -> Text {
-  reply = write_bytes("engineer", "{command}\n", 10s)
-  scenarios.close("engineer")
-  reply.bytes().utf8_lossy().trim_end()
-}
-
-fn without_dates(reply: Str) -> Text {
-  reply.lines().map(line => line.cut_text(" began=").0).join("\n")
 }
 
 test "boards are listed once they're heard, and bad datagrams are counted" {
@@ -194,30 +179,6 @@ test "a report names each kind of wrong step" {
   })
 }
 
-data Adapter { sequence: Int = 0, clock: Int = 0 }
-data Rack { adapters: Map<Text, Adapter> = Map() }
-
-// Each code comes 10 ms after the one before, or N ms if "+N" is between them. "lost" is a lost
-// datagram that held one checkpoint, and "hang" is a heartbeat 70 seconds later.
-fn Rack.play(edit self, board: Str, boots: [Str], firmware: Str = "v1") {
-  edit adapter = @adapters.get_or_insert(board, Adapter {})
-  var delay: Int? = none
-  for word in boots.join(" ").words() {
-    if word.starts_with("+") {
-      delay = word.to_int() else panic("bad delay")
-      continue
-    }
-
-    adapter.clock += if word == "hang" { 70_000 } else { delay.take() else 10 }
-    code = if word == "hang" { "idle" } else { word }
-    text = "BCC1 {board} {firmware} 1 {adapter.sequence} {code}@{adapter.clock}"
-    if word != "lost" { _ = write_bytes("adapter", text, 1ms) }
-    if word != "hang" { adapter.sequence += 1 }
-  }
-
-  wait(4s)
-}
-
 const first_pass = "01 10 15 20 2F"
 const good_two_pass_boot = "{first_pass} 01 10 15 20 30 A0"
 
@@ -305,8 +266,6 @@ test "a declared loop's resets are all counted, even once the boot is too long t
   })
 }
 
-fn restarting(restarts: Size, last_pass: Str) -> Text { "01 10 2F ".repeat(restarts) + last_pass }
-
 test "one lucky boot doesn't hide later loops, and is a loop itself" {
   with_rack(rack => {
     rack.play("b", [
@@ -364,17 +323,6 @@ test "the declared loops are the boots with three more restarts than the median"
       night.map(((restarts, ending)) => restarting(restarts, ending.last_pass)).join(" "),
     ])
     expect ask("LOOPS v1").lines()[1..].sorted().join(", ") == expected.join(", ")
-  })
-}
-
-const good_boot = "01 10 20 30 40 A0"
-const skip = "01 10 30 hang"
-
-// Use this to write whole boots, and `with_server` where the datagrams themselves matter.
-fn with_rack(scenario: fn(edit Rack), codes: Str = helpers.codes) {
-  with_server(codes: codes, () => {
-    var rack = Rack {}
-    scenario(edit rack)
   })
 }
 
@@ -504,13 +452,6 @@ test "a group's ends go by size, then by code, and then hung before reset" {
   })
 }
 
-// A time on the collector's clock that's a few seconds clear of any datagram.
-fn quiet_time() -> Moment {
-  now = Clock.now()
-  wait(4s)
-  now
-}
-
 fn began(board: Str, number: Int) -> Text {
   ask("BOOTS {board} {number}").lines()[1].cut_text("began=").1 else panic("BOOTS gives it")
 }
@@ -625,16 +566,6 @@ test "a bad window is a bad command, and a good one doesn't hide an unknown firm
   })
 }
 
-// How a boot that's cut off ends depends on its board's next one.
-table Course | codes: Str            | outcome: Outcome | departure: Str  | last_code: Str {
-  whole      | "01 10 20 30 40 A0"   | :succeeded       | ""              | "A0"
-  lossy      | "01 lost 20 30 40 A0" | :succeeded       | ""              | "A0"
-  stalls     | "01 10 hang"          | :hung            | "hung after 10" | "10"
-  skips      | "01 10 30 hang"       | :hung            | "skipped 20"    | "30"
-  skips_more | "01 10 40 hang"       | :hung            | "skipped 20"    | "40"
-  cut_off    | "01 10 30"            | :booting         | "skipped 20"    | "30"
-}
-
 type Few = Int where 0 <= it <= 2
 
 // So that loops are common, most boots are on v1, and a course that's none is cut off twice.
@@ -732,12 +663,6 @@ fn plain_loops(played: [Played], chosen: [Played]) -> List<Text> {
   }
 
   lines
-}
-
-fn ask_lines(command: Str) -> List<Text> {
-  lines = ask(command).lines().map(line => "{line}")
-  expect lines[0] == "OK {lines.size - 1}"
-  lines[1..]
 }
 
 fn check_window(options: Str, played: [Played], chosen: [Played]) {
