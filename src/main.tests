@@ -21,18 +21,6 @@ pub fn with_server(scenario: fn(), codes: Str = helpers.codes) {
   })
 }
 
-test "boards are listed once they're heard, and bad datagrams are counted" {
-  with_server(() => {
-    emit(["b v2 1 0 idle@5", "a v1 1 0 01@5", "nonsense"])
-    expect ask("BOARDS") == """
-      OK 2
-      a v1 booting boots=1 gaps=0 stale=0 silent=0s
-      b v2 idle boots=0 gaps=0 stale=0 silent=0s
-      """
-    expect ask("STATUS") == "OK 1\nreceived=3 saved=2 malformed=1 dropped=0"
-  })
-}
-
 test "a line that isn't a command closes the connection" {
   with_server(() => {
     reply = write_bytes("stranger", "HELLO\nBOARDS\n", 1s)
@@ -49,202 +37,6 @@ test "a shutdown saves what has been received" {
 
     start([])
     expect ask("BOARDS") == "OK 1\na v1 booting boots=1 gaps=0 stale=0 silent=0s"
-  })
-}
-
-test "reordered and repeated datagrams make one whole boot, across a declared restart" {
-  with_server(codes: described_codes, () => {
-    emit(["a v1 1 3 30@140 A0@190", "a v1 1 0 01@100 2F@110", "a v1 1 0 01@100 2F@110"])
-    emit(["a v1 1 2 01@130"])
-    expect without_dates(ask("BOOT a 1")) == """
-      OK 7
-      a#1 v1 succeeded restarts=1 gaps=0
-      0ms 01
-      10ms 2F
-      declared restart
-      30ms 01
-      40ms 30 (PCIe scan)
-      90ms A0
-      """
-    for command in ["BOOT a 2", "BOOT a 0", "BOOTS b"] { expect ask(command) == "ERR not-found" }
-  })
-}
-
-test "a lost datagram becomes a gap even if nothing more arrives" {
-  with_server(() => {
-    emit(["a v1 1 0 01@1", "a v1 1 2 A0@3 01@4"])
-    wait(3s)
-    expect without_dates(ask("BOOTS a"))
-      == "OK 2\na#2 v1 booting restarts=0 gaps=0\na#1 v1 succeeded restarts=0 gaps=1"
-    expect without_dates(ask("BOOTS a 1")) == "OK 1\na#1 v1 succeeded restarts=0 gaps=1"
-  })
-}
-
-test "a silent adapter isn't a hung board, but a heartbeat shows one" {
-  with_server(() => {
-    emit(["a v1 1 0 01@0"])
-    wait(90s)
-    expect ask("BOARDS") == "OK 1\na v1 booting boots=1 gaps=0 stale=0 silent=90s"
-    emit(["a v1 1 1 idle@90000"])
-    expect ask("BOARDS").starts_with("OK 1\na v1 hung ")
-  })
-}
-
-test "each firmware learns from its own complete, successful boots, on any board" {
-  with_server(codes: described_codes, () => {
-    emit([
-      "a v1 1 0 01@1 10@2 20@3 30@4 A0@5",
-      "b v1 1 0 01@1 20@2 10@3 15@4 30@5 30@6 A0@7",
-      "c v1 1 0 01@1 30@2",
-      "c v1 1 3 10@4 A0@5 01@6",
-      "c v1 1 6 idle@70000",
-      "d v2 1 0 01@1 30@2 10@3 A0@4",
-    ])
-    wait(3s)
-    expect ask("FIRMWARES") == """
-      OK 2
-      v1 succeeded=3 learned=2 hung=1 reset=0 unknown=0
-      v2 succeeded=1 learned=1 hung=0 reset=0 unknown=0
-      """
-    expect ask("MODEL v1") == """
-      OK 6
-      required once 01
-      required once 10
-      required once 20
-      optional once 15
-      required repeats 30 (PCIe scan)
-      required once A0
-      """
-    expect ask("ORDER v1 10") == "OK 2\nfollows 01\nprecedes 15 30 A0"
-    expect ask("ORDER v2 10") == "OK 2\nfollows 01 30\nprecedes A0"
-    for command in ["MODEL v3", "ORDER v1 77"] { expect ask(command) == "ERR not-found" }
-  })
-}
-
-test "failures are grouped by first departure, and regrouped as more is learned" {
-  with_server(codes: described_codes, () => {
-    emit([
-      "a v1 1 0 01@1 30@2 01@3 30@9 01@70000 10@70001 30@70002 A0@70003",
-      "b v1 1 0 01@1 30@2",
-      "b v1 1 2 idle@70000",
-      "lossy v1 1 0 01@1",
-      "lossy v1 1 2 30@3",
-      "lossy v1 1 3 idle@70000",
-      "busy v1 1 0 01@1 30@2",
-      "other v2 1 0 01@1 30@2 01@3",
-      "other v2 1 3 idle@70000",
-    ])
-    wait(3s)
-    expect ask("FAILURES v1") == """
-      OK 2
-      boots=3 boards=2 after-gap=0 see=a#2,b#1 skipped 10
-      boots=1 boards=1 after-gap=1 see=lossy#1 hung after 30 (PCIe scan)
-      """
-
-    emit(["busy v1 1 2 A0@3"])
-    expect ask("FAILURES v1") == """
-      OK 2
-      boots=3 boards=3 after-gap=1 see=a#2,b#1,lossy#1 hung after 30 (PCIe scan)
-      boots=1 boards=1 after-gap=0 see=a#1 reset after 30 (PCIe scan)
-      """
-  })
-}
-
-test "the second half of a slow declared restart isn't learned from, or said to skip the first" {
-  with_server(codes: described_codes, () => {
-    emit([
-      "a v1 1 0 01@1 10@2 20@3 2F@4 01@5 30@6 A0@7",
-      "b v1 1 0 01@1 10@2 20@3 2F@4 01@61000 30@61001 01@61002",
-    ])
-    expect ask("FAILURES v1") == """
-      OK 2
-      boots=1 boards=1 after-gap=0 see=b#1 hung after 2F
-      boots=1 boards=1 after-gap=1 see=b#2 reset after 30 (PCIe scan)
-      """
-
-    emit(["c v1 1 0 01@1 10@2 20@3 2F@4 01@61000 30@61001 A0@61002"])
-    expect ask("MODEL v1").contains("required once 10")
-  })
-}
-
-test "a report names each kind of wrong step" {
-  with_server(() => {
-    emit(["a v1 1 0 01@1 10@2 20@3 A0@4", "b v1 1 0 01@1 20@2 10@3 01@4 10@5 10@6 01@7 77@8 01@9"])
-    expect ask("FAILURES v1") == """
-      OK 3
-      boots=1 boards=1 after-gap=0 see=b#1 reached 20 before 10
-      boots=1 boards=1 after-gap=0 see=b#2 repeated 10
-      boots=1 boards=1 after-gap=0 see=b#3 unfamiliar 77
-      """
-  })
-}
-
-const first_pass = "01 10 15 20 2F"
-const good_two_pass_boot = "{first_pass} 01 10 15 20 30 A0"
-
-test "a skip after a declared restart isn't a plain hang" {
-  with_rack(rack => {
-    rack.play("b", [good_two_pass_boot, "{first_pass} 01 10 20 hang"])
-    expect ask("FAILURES v1")
-      == "OK 1\nboots=1 boards=1 after-gap=0 see=b#2 skipped 15 after a restart"
-  })
-}
-
-test "a later pass can be out of order, and a plain hang is the same in any pass" {
-  with_rack(rack => {
-    rack.play("b", [
-      good_two_pass_boot,
-      "{first_pass} 01 15 10 20 hang",
-      "{first_pass} 01 10 15 20 hang",
-      "01 10 15 20 hang",
-    ])
-    expect ask("FAILURES v1") == """
-      OK 2
-      boots=2 boards=1 after-gap=0 see=b#4 hung after 20
-      boots=1 boards=1 after-gap=0 see=b#2 reached 15 before 10 after a restart
-      """
-  })
-}
-
-test "a code that one good later pass lacks is still required of the first pass" {
-  with_rack(rack => {
-    good_boots: List<Text> = [good_two_pass_boot, "{first_pass} 01 10 20 30 A0", good_two_pass_boot]
-    rack.play("b", [good_boots.join(" "), "{first_pass} 01 10 20 hang", "01 10 20 hang"])
-    expect ask("FAILURES v1") == """
-      OK 2
-      boots=1 boards=1 after-gap=0 see=b#4 hung after 20
-      boots=1 boards=1 after-gap=0 see=b#5 skipped 15
-      """
-  })
-}
-
-test "a departure of the whole boot stands over one of its pass at the same checkpoint" {
-  with_rack(codes: described_codes, rack => {
-    rack.play("b", ["01 10 20 2F 01 10 20 30 40 A0", "01 10 20 2F 01 10 20 40 hang"])
-    expect ask("FAILURES v1") == "OK 1\nboots=1 boards=1 after-gap=0 see=b#2 skipped 30 (PCIe scan)"
-  })
-}
-
-test "a checkpoint that's lost from a later pass isn't called skipped" {
-  with_rack(rack => {
-    rack.play("b", [
-      good_two_pass_boot,
-      "{first_pass} 01 10 lost 20 hang",
-      good_two_pass_boot,
-      "{first_pass} 01 10 20 lost 30 hang",
-    ])
-    expect ask("FAILURES v1") == """
-      OK 2
-      boots=1 boards=1 after-gap=1 see=b#2 hung after 20
-      boots=1 boards=1 after-gap=0 see=b#4 reached 20 before 15 after a restart
-      """
-  })
-}
-
-test "a report counts every failure, over several pages" {
-  with_server(() => {
-    emit(["a v1 1 0{" 01@1".repeat(251)}"])
-    expect ask("FAILURES v1") == "OK 1\nboots=250 boards=1 after-gap=0 see=a#250 reset after 01"
   })
 }
 
@@ -326,34 +118,6 @@ test "the declared loops are the boots with three more restarts than the median"
   })
 }
 
-test "a watchdog's restart leaves the hang as it was, and nothing is learned from it" {
-  quiet = each("hang", "+60000")
-  with_rack(rack => {
-    rack.play("b", [good_boot, "01 10 77", quiet, "2F", good_boot])
-    expect ask("FAILURES v1") == "OK 1\nboots=1 boards=1 after-gap=0 see=b#2 unfamiliar 77"
-    expect ask("FIRMWARES") == "OK 1\nv1 succeeded=2 learned=1 hung=1 reset=0 unknown=0"
-    expect without_dates(ask("BOOT b 2"))
-      == "OK 4\nb#2 v1 hung restarts=0 gaps=0\n0ms 01\n10ms 10\n20ms 77"
-    expect ask_lines("BOOT b 3")[0].starts_with("b#3 v1 succeeded restarts=0 gaps=1 ")
-    expect ask_lines("MODEL v1") == good_boot.words().map(code => "required once {code}")
-  })
-}
-
-test "each hang that a watchdog ends is a failure" {
-  with_rack(rack => {
-    rack.play("b", [good_boot, "01 10 20 hang 2F 01 10 20 hang 2F", good_boot])
-    expect ask("FAILURES v1") == "OK 1\nboots=2 boards=1 after-gap=1 see=b#3 hung after 20"
-  })
-}
-
-test "a restart is still declared just within the hang limit, or once a slow boot has gone on" {
-  with_rack(rack => {
-    rack.play("b", ["01 10 20 +59999 2F", good_boot, "01 10 20 hang 30 2F", good_boot])
-    expect without_dates(ask("BOOTS b"))
-      == "OK 2\nb#2 v1 succeeded restarts=1 gaps=0\nb#1 v1 succeeded restarts=1 gaps=0"
-  })
-}
-
 const resetting = "01 10 20"
 const lossy_reset = "01 lost 20"
 
@@ -373,82 +137,6 @@ test "unknown boots don't make, begin or end a loop, and a success still ends a 
     rack.play("b", ["01 10 lost", good_boot])
     rack.play("c", [resetting, resetting, lossy_reset, good_boot, resetting, resetting, good_boot])
     expect ask("LOOPS v1") == "OK 1\nb#2 undeclared resets=3 last at 20"
-  })
-}
-
-test "a group's examples are the five boards with the most boots in it" {
-  with_rack(rack => {
-    for board in "a b c d e f g".words() { rack.play(board, [good_boot]) }
-    for board in "a b c d e f f g g g g g g g".words() { rack.play(board, [skip]) }
-    expect ask("FAILURES v1")
-      == "OK 1\nboots=14 boards=7 after-gap=0 see=g#8,f#3,a#2,b#2,c#2 skipped 20"
-    expect ask("GROUP a 2").lines()[3..].join("\n") == """
-      board g boots=7 of=8 rate=87.50% unknown=0 see=8,7,6,5,4
-      board f boots=2 of=3 rate=66.67% unknown=0 see=3,2
-      board a boots=1 of=2 rate=50.00% unknown=0 see=2
-      board b boots=1 of=2 rate=50.00% unknown=0 see=2
-      board c boots=1 of=2 rate=50.00% unknown=0 see=2
-      board d boots=1 of=2 rate=50.00% unknown=0 see=2
-      board e boots=1 of=2 rate=50.00% unknown=0 see=2
-      """
-  })
-}
-
-test "a group opens to show how its boots ended, and every board's rate" {
-  with_rack(rack => {
-    rack.play("a", [good_boot, good_boot, skip])
-    rack.play("b", [good_boot, skip, "01 10 30 40 hang", skip, "01 10 20 hang"])
-    rack.play("c", [good_boot])
-    rack.play("d", [good_boot, good_boot])
-
-    for boot in ["a 1", "a 4", "e 1"] { expect ask("GROUP {boot}") == "ERR not-found" }
-    for boot in ["a 3", "b 3"] {
-      expect ask("GROUP {boot}") == """
-        OK 7
-        boots=4 boards=2 after-gap=0 see=b#4,a#3 skipped 20
-        end boots=3 hung after 30
-        end boots=1 hung after 40
-        board b boots=3 of=5 rate=60.00% unknown=0 see=4,3,2
-        board a boots=1 of=3 rate=33.33% unknown=0 see=3
-        board d boots=0 of=2 rate=0.00% unknown=0 see=-
-        board c boots=0 of=1 rate=0.00% unknown=0 see=-
-        """
-    }
-  })
-}
-
-test "a rate counts boots with gaps, but not those that are unknown, booting or on other firmware" {
-  with_rack(rack => {
-    rack.play("a", ["{good_boot} ".repeat(30), "01 10 lost 30 40 A0", "01 10 lost lost lost lost"])
-    rack.play("a", ["01 10 20 hang", "01 10"])
-    rack.play("b", [good_boot], "v2")
-
-    for number in [32, 34] { expect ask("GROUP a {number}") == "ERR not-found" }
-    expect ask("GROUP a 33") == """
-      OK 3
-      boots=1 boards=1 after-gap=1 see=a#33 hung after 20
-      end boots=1 hung after 20
-      board a boots=1 of=32 rate=3.13% unknown=1 see=33
-      """
-  })
-}
-
-test "a group's ends go by size, then by code, and then hung before reset" {
-  with_rack(codes: described_codes, rack => {
-    rack.play("b", [
-      good_boot,
-      "01 20 30",
-      "01 20 30 hang",
-      "01 20",
-      "01 20 30 40 ".repeat(2),
-      good_boot,
-    ])
-    expect ask("GROUP b 2").lines()[2..6].join("\n") == """
-      end boots=2 reset after 40
-      end boots=1 reset after 20
-      end boots=1 hung after 30 (PCIe scan)
-      end boots=1 reset after 30 (PCIe scan)
-      """
   })
 }
 

@@ -1,0 +1,46 @@
+// How datagrams become boots, as BOARDS, BOOTS, BOOT and STATUS show them.
+import server/scenarios { wait }
+import ../main { with_server }
+import ./rig { ask, described_codes, emit, without_dates }
+
+with scenarios
+
+test "boards are listed once they're heard, and bad datagrams are counted" {
+  with_server(() => {
+    emit(["b v2 1 0 idle@5", "a v1 1 0 01@5", "nonsense"])
+    expect ask("BOARDS") == """
+      OK 2
+      a v1 booting boots=1 gaps=0 stale=0 silent=0s
+      b v2 idle boots=0 gaps=0 stale=0 silent=0s
+      """
+    expect ask("STATUS") == "OK 1\nreceived=3 saved=2 malformed=1 dropped=0"
+  })
+}
+
+test "reordered and repeated datagrams make one whole boot, across a declared restart" {
+  with_server(codes: described_codes, () => {
+    emit(["a v1 1 3 30@140 A0@190", "a v1 1 0 01@100 2F@110", "a v1 1 0 01@100 2F@110"])
+    emit(["a v1 1 2 01@130"])
+    expect without_dates(ask("BOOT a 1")) == """
+      OK 7
+      a#1 v1 succeeded restarts=1 gaps=0
+      0ms 01
+      10ms 2F
+      declared restart
+      30ms 01
+      40ms 30 (PCIe scan)
+      90ms A0
+      """
+    for command in ["BOOT a 2", "BOOT a 0", "BOOTS b"] { expect ask(command) == "ERR not-found" }
+  })
+}
+
+test "a lost datagram becomes a gap even if nothing more arrives" {
+  with_server(() => {
+    emit(["a v1 1 0 01@1", "a v1 1 2 A0@3 01@4"])
+    wait(3s)
+    expect without_dates(ask("BOOTS a"))
+      == "OK 2\na#2 v1 booting restarts=0 gaps=0\na#1 v1 succeeded restarts=0 gaps=1"
+    expect without_dates(ask("BOOTS a 1")) == "OK 1\na#1 v1 succeeded restarts=0 gaps=1"
+  })
+}
