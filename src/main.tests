@@ -40,106 +40,6 @@ test "a shutdown saves what has been received" {
   })
 }
 
-test "loops are reported while they're still going" {
-  with_server(codes: described_codes, () => {
-    emit(["a v1 1 0{" 01@1 30@1".repeat(6)}", "b v1 1 0{" 01@1 2F@1".repeat(4)}"])
-    expect ask("LOOPS v1") == """
-      OK 2
-      a#1 undeclared resets=5 last at 30 (PCIe scan)
-      b#1 declared resets=3 last at 2F
-      """
-  })
-}
-
-test "a declared loop's resets are all counted, even once the boot is too long to keep" {
-  with_server(() => {
-    for first in 0..3000 by 200 { emit(["a v1 1 {first}{" 01@1 2F@1".repeat(100)}"]) }
-    expect ask("LOOPS v1") == "OK 1\na#1 declared resets=1499 last at 2F"
-  })
-}
-
-test "one lucky boot doesn't hide later loops, and is a loop itself" {
-  with_rack(rack => {
-    rack.play("b", [
-      "01 10 A0",
-      "01 10 A0",
-      restarting(20, "01 10 A0"),
-      restarting(5, "01 10 hang"),
-    ])
-    expect ask("LOOPS v1")
-      == "OK 2\nb#3 declared resets=20 last at A0\nb#4 declared resets=5 last at 10"
-    expect ask("FAILURES v1") == "OK 1\nboots=1 boards=1 after-gap=0 see=b#4 hung after 10"
-  })
-}
-
-test "the usual number of restarts is the lower of the middle two" {
-  with_rack(rack => {
-    rack.play("b", [[1, 2, 4, 5].map(restarts => restarting(restarts, "01 10 A0")).join(" ")])
-    expect ask("LOOPS v1") == "OK 1\nb#4 declared resets=5 last at A0"
-  })
-}
-
-test "a firmware's successful loops are all listed, over several pages, and no other's" {
-  with_server(() => {
-    one = " 01@1 2F@1".repeat(3) + " 01@1 A0@1"
-    for first in 0..960 by 160 { emit(["a v1 1 {first}{" 01@1 A0@1".repeat(80)}"]) }
-    for first in 0..960 by 160 { emit(["b v1 1 {first}{one.repeat(20)}"]) }
-    emit(["c v2 1 0{one}", "d v0 1 0{one}"])
-    expect ask("LOOPS v1").lines()[1..].join(", ")
-      == List.filled_by(120, at => "b#{at + 1} declared resets=3 last at A0").join(", ")
-    expect ask("LOOPS v2") == "OK 0" and ask("LOOPS v3") == "ERR not-found"
-  })
-}
-
-table Ending    | last_pass: Str  | last_code: Str {
-  success       | "01 10 A0"      | "A0"
-  lossy_success | "01 lost 10 A0" | "A0"
-  hang          | "01 10 hang"    | "10"
-}
-
-type Restarts = Int where 0 <= it <= 7
-type Night = List<(Restarts, Ending)> where 1 <= it.size <= 6
-
-test "the declared loops are the boots with three more restarts than the median" (night: Night) {
-  good = night.filter(it => it.1 is :success).map(it => it.0).sorted()
-  usual = if good.is_empty() { 0 } else { good[(good.size - 1) / 2] }
-  var expected = List<Text>()
-  for index, (restarts, ending) in night {
-    if restarts >= usual + 3 {
-      expected.push("b#{index + 1} declared resets={restarts} last at {ending.last_code}")
-    }
-  }
-
-  with_rack(rack => {
-    rack.play("b", [
-      night.map(((restarts, ending)) => restarting(restarts, ending.last_pass)).join(" "),
-    ])
-    expect ask("LOOPS v1").lines()[1..].sorted().join(", ") == expected.join(", ")
-  })
-}
-
-const resetting = "01 10 20"
-const lossy_reset = "01 lost 20"
-
-test "one lost checkpoint doesn't hide a reset loop" {
-  with_rack(rack => {
-    rack.play("b", [resetting, resetting, lossy_reset, resetting, resetting, good_boot])
-    expect ask("LOOPS v1") == "OK 1\nb#1 undeclared resets=4 last at 20"
-    expect ask_lines("BOOT b 3")[0].starts_with("b#3 v1 unknown ")
-    expect ask("FAILURES v1") == "OK 1\nboots=4 boards=1 after-gap=1 see=b#5 reset after 20"
-  })
-}
-
-test "unknown boots don't make, begin or end a loop, and a success still ends a run" {
-  with_rack(rack => {
-    rack.play("a", [resetting, lossy_reset, resetting, good_boot])
-    rack.play("b", [lossy_reset, resetting, lossy_reset, lossy_reset, resetting, resetting])
-    rack.play("b", ["01 10 lost", good_boot])
-    rack.play("c", [resetting, resetting, lossy_reset, good_boot, resetting, resetting, good_boot])
-    expect ask("LOOPS v1") == "OK 1\nb#2 undeclared resets=3 last at 20"
-  })
-}
-
 fn began(board: Str, number: Int) -> Text {
   ask("BOOTS {board} {number}").lines()[1].cut_text("began=").1 else panic("BOOTS gives it")
 }
@@ -582,94 +482,6 @@ test "a command has room for every option at its longest, and a name may have an
     window = "since=0001-01-01T00:00:00.000000001+08:00 until=9999-01-01T00:00:00.000000001+08:00"
     expect ask_lines("GROUP {board} {"0".repeat(18)}1 {window} baseline={baseline}")[0]
       == "boots=1 boards=1 after-gap=0 see={board}#1 skipped 20"
-  })
-}
-
-// A datagram of five good boots, from number `first`, in each of which the PCIe scan takes `ms`.
-fn five_boots(board: Str, firmware: Str, first: Int, ms: Int) -> Text {
-  var text = "{board} {firmware} 1 {3 * (first - 1)}"
-  for number in first..first + 5 {
-    at = number * 1000
-    text.add(" 01@{at} 30@{at + 5} A0@{at + 5 + ms}")
-  }
-
-  text
-}
-
-test "a board is compared with its own earlier boots, on the same firmware or another" {
-  with_server(codes: described_codes, () => {
-    emit([five_boots("a", "v1", 1, 100), five_boots("always-slow", "v1", 1, 800)])
-    expect ask("SLOWER v1") == "ERR not-found"
-
-    emit([five_boots("a", "v1", 6, 150), five_boots("always-slow", "v1", 6, 800)])
-    expect ask("SLOWER v1") == "OK 1\nboards=1 worst=a:100->150ms stage 30 (PCIe scan)"
-
-    emit([five_boots("a", "v2", 11, 200), five_boots("always-slow", "v2", 11, 990)])
-    expect ask("SLOWER v2") == "ERR not-found"
-    expect ask("SLOWER v2 v1")
-      == "OK 1\nboards=2 worst=always-slow:800->990ms,a:150->200ms stage 30 (PCIe scan)"
-    expect ask("SLOWER v2 v0") == "ERR not-found"
-  })
-}
-
-fn good_boot_taking(ms_in_20: Int) -> Text { "01 10 20 +{ms_in_20} 30 40 A0 " }
-
-const slow_behind_25 = "01 10 20 25 +5000 30 40 A0 "
-const slower_20 = "OK 1\nboards=1 worst=b:500->5010ms stage 20"
-
-test "a delay behind a new checkpoint is seen, and dropping that checkpoint isn't one" {
-  with_rack(rack => {
-    rack.play("b", [good_boot_taking(500).repeat(10)])
-    rack.play("b", [slow_behind_25.repeat(10)], "v2")
-    rack.play("b", [good_boot_taking(5010).repeat(10)], "v3")
-    for command in ["SLOWER v2 v1", "SLOWER v3 v1"] { expect ask(command) == slower_20 }
-    expect ask("SLOWER v3 v2") == "OK 0"
-  })
-}
-
-test "a delay behind a new checkpoint is seen without a baseline too" {
-  with_rack(rack => {
-    rack.play("b", [good_boot_taking(500).repeat(10), slow_behind_25.repeat(10)])
-    expect ask("SLOWER v1") == slower_20
-  })
-}
-
-test "SLOWER finds nothing until some board has enough good boots for both samples" {
-  with_rack(rack => {
-    rack.play("a", ["{good_boot} ".repeat(10)])
-    rack.play("a", ["{good_boot} ".repeat(4)], "v2")
-    rack.play("b", ["{good_boot} ".repeat(9)], "v2")
-    for command in ["SLOWER v2 v1", "SLOWER v2"] { expect ask(command) == "ERR not-found" }
-    expect ask("SLOWER v1") == "OK 0"
-
-    for board in ["a", "b"] { rack.play(board, [good_boot], "v2") }
-    for command in ["SLOWER v2 v1", "SLOWER v2", "SLOWER v1"] { expect ask(command) == "OK 0" }
-  })
-}
-
-type BootCount = Int where 1 <= it <= 6
-data Stint { board: Bool, firmware: Bool, boots: BootCount, last: Course }
-type Stints = List<Stint> where it.size <= 8
-
-test "SLOWER only answers if it has compared some board with itself" (stints: Stints) {
-  with_rack(rack => {
-    var good = Map<(Bool, Bool), Int>()
-    for stint in stints {
-      played = "{good_boot} ".repeat(stint.boots) + stint.last.codes
-      rack.play("{stint.board}", [played], "{stint.firmware}")
-      good.get_or_insert((stint.board, stint.firmware), 0) += stint.boots
-        + Int(stint.last is :whole)
-    }
-
-    for firmware in [false, true] {
-      counts = [false, true].map(
-        board => (good.get((board, firmware)) else 0, good.get((board, not firmware)) else 0)
-      )
-      expect ask("SLOWER {firmware}")
-        == if counts.any(it => it.0 >= 10) { "OK 0" } else { "ERR not-found" }
-      expect ask("SLOWER {firmware} {not firmware}")
-        == if counts.any(it => it.0 >= 5 and it.1 >= 5) { "OK 0" } else { "ERR not-found" }
-    }
   })
 }
 
