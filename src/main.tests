@@ -2,7 +2,7 @@
 // program as a whole, and scenes/ has a file for each command or subject.
 import server/scenarios { checkpoint, send_sigterm, start, udp_connect_to, write_bytes }
 import ./helpers
-import ./scenes/rig { ask }
+import ./scenes/rig { ask, emit, without_dates }
 
 with scenarios
 
@@ -12,6 +12,19 @@ pub fn with_server(scenario: fn(), codes: Str = helpers.codes) {
   scenarios.run(main, settings: arguments, files: [("codes", codes)], () => {
     udp_connect_to("adapter", 8091)
     scenario()
+  })
+}
+
+test "--hang-after sets how long a booting board may be quiet" {
+  with_server(() => {
+    start("{arguments.join(" ")} --hang-after 5s".words().map(word => "{word}"))
+    emit(["b v1 1 0 01@0 10@10 01@5009 10@5019 01@10019"])
+    expect without_dates(ask("BOOTS b")) == """
+      OK 3
+      b#3 v1 booting restarts=0 gaps=0
+      b#2 v1 hung restarts=0 gaps=0
+      b#1 v1 reset restarts=0 gaps=0
+      """
   })
 }
 

@@ -44,3 +44,17 @@ test "a lost datagram becomes a gap even if nothing more arrives" {
     expect without_dates(ask("BOOTS a 1")) == "OK 1\na#1 v1 succeeded restarts=0 gaps=1"
   })
 }
+
+test "resets are unknown if the adapter's clock starts again with each boot" {
+  with_server(() => {
+    emit([
+      "b v1 1 0 01@0 10@10 20@20 30@30 40@40 A0@50",
+      "b v1 1 6 01@0 10@10",
+      "b v1 1 8 01@0 10@10",
+      "b v1 1 10 01@0 10@10",
+      "b v1 1 12 01@0 10@10 20@20 30@30 40@40 A0@50",
+    ])
+    expect ask("FIRMWARES") == "OK 1\nv1 succeeded=2 learned=1 hung=0 reset=0 unknown=3"
+    for command in ["FAILURES v1", "LOOPS v1"] { expect ask(command) == "OK 0" }
+  })
+}

@@ -1,7 +1,7 @@
 // How FAILURES groups boots by their first departure.
 import server/scenarios { wait }
 import ../main { with_server }
-import ./rig { ask, described_codes, emit, with_rack }
+import ./rig { ask, described_codes, emit, good_boot, skip, with_rack }
 
 with scenarios
 
@@ -112,5 +112,15 @@ test "a checkpoint that's lost from a later pass isn't called skipped" {
       boots=1 boards=1 after-gap=1 see=b#2 hung after 20
       boots=1 boards=1 after-gap=0 see=b#4 reached 20 before 15 after a restart
       """
+  })
+}
+
+test "a gap after a hang turns its skip into a code out of order" {
+  with_rack(rack => {
+    rack.play("b", [good_boot, "E5 hang", skip])
+    expect ask("FAILURES v1") == "OK 1\nboots=1 boards=1 after-gap=0 see=b#2 skipped 20"
+
+    rack.play("b", ["lost 10 20 30 40 A0"])
+    expect ask("FAILURES v1") == "OK 1\nboots=1 boards=1 after-gap=0 see=b#2 reached 30 before 20"
   })
 }

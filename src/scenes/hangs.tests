@@ -59,3 +59,35 @@ test "a restart is still declared just within the hang limit, or once a slow boo
       == "OK 2\nb#2 v1 succeeded restarts=1 gaps=0\nb#1 v1 succeeded restarts=1 gaps=0"
   })
 }
+
+test "a watchdog's second try at a dead board is listed as another hang" {
+  with_rack(rack => {
+    first_hang = "boots=1 boards=1 after-gap=0 see=b#2 hung after 10"
+    rack.play("b", [good_boot, "01 10 hang 2F hang"])
+    expect ask("BOARDS").starts_with("OK 1\nb v1 idle boots=2 ")
+    expect ask("FAILURES v1") == "OK 1\n{first_hang}"
+
+    rack.play("b", ["2F hang"])
+    expect ask("BOARDS").starts_with("OK 1\nb v1 hung boots=3 ")
+    expect ask("FAILURES v1")
+      == "OK 2\n{first_hang}\nboots=1 boards=1 after-gap=1 see=b#3 unfamiliar 2F"
+  })
+}
+
+test "a board that never starts again after a good boot is idle, and hasn't failed" {
+  with_rack(rack => {
+    rack.play("b", [good_boot, "E5 hang"])
+    expect ask("BOARDS").starts_with("OK 1\nb v1 idle boots=1 ")
+    expect ask("FAILURES v1") == "OK 0"
+  })
+}
+
+test "a lost heartbeat and a lost start code together hide a hang" {
+  with_rack(rack => {
+    // The heartbeat would have come 10 ms before the start code.
+    rack.play("b", [good_boot, "01 10 20 +70010 lost 10 20 30 40 A0"])
+    expect without_dates(ask("BOOTS b"))
+      == "OK 2\nb#2 v1 succeeded restarts=0 gaps=1\nb#1 v1 succeeded restarts=0 gaps=0"
+    expect ask("FAILURES v1") == "OK 0"
+  })
+}

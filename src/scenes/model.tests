@@ -1,7 +1,7 @@
 // What MODEL and ORDER show to have been learned.
 import server/scenarios { wait }
 import ../main { with_server }
-import ./rig { ask, described_codes, emit }
+import ./rig { ask, described_codes, emit, with_rack }
 
 with scenarios
 
@@ -33,5 +33,22 @@ test "each firmware learns from its own complete, successful boots, on any board
     expect ask("ORDER v1 10") == "OK 2\nfollows 01\nprecedes 15 30 A0"
     expect ask("ORDER v2 10") == "OK 2\nfollows 01 30\nprecedes A0"
     for command in ["MODEL v3", "ORDER v1 77"] { expect ask(command) == "ERR not-found" }
+  })
+}
+
+test "MODEL may list codes against their learned order, which ORDER gives" {
+  with_rack(rack => {
+    rack.play("b", ["01 11 12 13 20 A0", "01 20 30 A0"])
+    expect ask("MODEL v1") == """
+      OK 7
+      required once 01
+      optional once 11
+      optional once 12
+      optional once 30
+      optional once 13
+      required once 20
+      required once A0
+      """
+    expect ask("ORDER v1 20") == "OK 2\nfollows 01 11 12 13\nprecedes 30 A0"
   })
 }

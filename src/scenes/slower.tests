@@ -41,6 +41,32 @@ test "a board is compared with its own earlier boots, on the same firmware or an
   })
 }
 
+test "without a baseline, a board's earliest 20 boots are compared with its latest 20" {
+  with_rack(rack => {
+    for (ms, boots) in [(100, 11), (900, 39), (120, 11)] {
+      rack.play("b", [good_boot_taking(ms).repeat(boots)])
+    }
+
+    expect ask("SLOWER v1") == "OK 1\nboards=1 worst=b:100->120ms stage 20"
+  })
+}
+
+test "stages go by the most time that a board lost, and each names its five worst boards" {
+  with_rack(rack => {
+    for board in "a b c d e f".words() { rack.play(board, [good_boot_taking(100).repeat(5)]) }
+    rack.play("a", ["01 10 +900 20 +200 30 40 A0 ".repeat(5)])
+    for (board, ms) in [("b", 210), ("c", 220), ("d", 230), ("e", 240), ("f", 250)] {
+      rack.play(board, [good_boot_taking(ms).repeat(5)])
+    }
+
+    expect ask("SLOWER v1") == """
+      OK 2
+      boards=1 worst=a:10->900ms stage 10
+      boards=6 worst=f:100->250ms,e:100->240ms,d:100->230ms,c:100->220ms,b:100->210ms stage 20
+      """
+  })
+}
+
 test "a delay behind a new checkpoint is seen, and dropping that checkpoint isn't one" {
   with_rack(rack => {
     rack.play("b", [good_boot_taking(500).repeat(10)])
