@@ -5,9 +5,10 @@ import net
 import tasks
 import server/rules
 import server/store
+import ./budgets { Budget, Turn }
 import ./datagram { Datagram }
 import ./divider { Lab }
-import ./state { database, Budget, Turn }
+import ./state { database }
 
 const save_interval = 1s
 const max_waiting = 100_000
@@ -92,7 +93,7 @@ fn save_waiting(lab: Lab) {
   turns = waiting.map(received => Turn { board: received.board, arrival: received })
   var done = 0
   while done < waiting.size {
-    count = database.state().turns_within(budget, turns[done..], lab)
+    count = budget.turns_that_fit(database.state(), turns[done..], lab)
     batch = waiting[done..done + count]
     saved = tasks.uncanceled(30s, () => save(batch, lab)) catch e {
       Log.line("couldn't save {batch.size} datagrams: {e}")
@@ -121,7 +122,7 @@ fn release_overdue(lab: Lab, now: Moment) {
   overdue = database.state().overdue_boards(now).map(board => Turn { board, arrival: none })
   var done = 0
   while done < overdue.size {
-    count = database.state().turns_within(budget, overdue[done..], lab)
+    count = budget.turns_that_fit(database.state(), overdue[done..], lab)
     database.change(rules.no_caller(), (state, _) => {
       for turn in overdue[done..done + count] { state.release(turn.board, lab, now) }
     }) catch e {
