@@ -1,9 +1,9 @@
 // The stored data, and the changes that datagrams make to it.
-part state/queries
+part state/queries, state/upgrade
 
 import server/saved_state
 import server/store
-import ./boots { codes_of, Boot, Outcome, Step }
+import ./boots { codes_of, Boot, Outcome }
 import ./datagram { Datagram }
 import ./divider { keeps_hang, Divider, Lab }
 import ./models { Model, Models }
@@ -13,7 +13,6 @@ import ./windows { Window }
 
 const max_boards = 10_000
 const max_firmwares = 100_000
-const max_remembered = 1000
 
 // The store limits a change to 64 MiB, and each of a firmware's two models can take 6 MB on disk
 // and more in memory.
@@ -273,48 +272,6 @@ fn State.learn_later_passes(edit self, boot: Boot) {
   var model = copy (before else Model())
   model.learn_later_passes(boot)
   if model != before { @later_models.put(boot.firmware, model) }
-}
-
-// The firmwares whose later passes were saved by a version that didn't learn from them.
-pub fn State.firmwares_behind(self) -> List<Name> {
-  taught = Set.of(@later_models.all().keys())
-  @firmwares.all().keys().filter(name => {
-    not taught.has(name)
-      and @boots.all_by(it => it.with_later_passes).under(name).limit(1).count() > 0
-  })
-}
-
-// Learns from all the later passes of a firmware that's behind, oldest first.
-pub fn State.catch_up(edit self, firmware: Name) {
-  var model = Model(), seen = Set<List<Code?>>()
-  for row in @boots.all_by(it => it.with_later_passes).under(firmware) {
-    boot = row.value()
-    restart = boot.steps.find(:restart) else panic("the index only has boots that restarted")
-
-    // Apart from their retries most boots go the same way, and learning is much slower than
-    // reading.
-    if seen.size >= max_remembered { seen.clear() }
-    (route, retried) = without_retries(boot.steps[restart..])
-    if seen.add(route) or not model.repeating.has_all(retried) { model.learn_later_passes(boot) }
-  }
-
-  @later_models.insert(firmware, model)
-}
-
-// Returns each pass's codes as they first appear, with none for a restart, and those that came
-// again.
-fn without_retries(steps: [Step]) -> (List<Code?>, Set<Code>) {
-  var route = List<Code?>(), retried = Set<Code>(), in_pass = Set<Code>()
-  for step in steps {
-    if step is :restart { in_pass.clear() }
-    if step.code() is some(code) and not in_pass.add(code) {
-      retried.add(code)
-    } else {
-      route.push(step.code())
-    }
-  }
-
-  (route, retried)
 }
 
 pub fn State.model(self, firmware: Name) -> Model? { @models.get(firmware) }

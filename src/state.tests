@@ -167,45 +167,6 @@ test "a saved model has learned from its own firmware's boots, and no others" (s
   }
 }
 
-type Stage = Int where 2 <= it <= 4
-type Passes = List<List<Stage>> where it.size <= 3 and it.all(pass => pass.size <= 4)
-
-data Saved { board: Bool, firmware: Bool, later_passes: Passes, succeeds: Bool }
-type History = List<Saved> where it.size <= 12
-
-test "catching up on saved boots gives the models that learning as they came did" (
-  history: History,
-) {
-  var state = State {}
-  for index, saved in history {
-    passes = saved.later_passes.map(pass => "2F restart 01 {pass.map(it => "{it}").join(" ")}")
-    outcome: boots.Outcome = if saved.succeeds { :succeeded } else { :hung }
-    firmware: Name = "{saved.firmware}"
-    if not state.firmwares.has(firmware) {
-      state.firmwares.insert(firmware, Tally {})
-      state.models.insert(firmware, Model())
-    }
-
-    boot = helpers.boot("01 {passes.join(" ")} A0", outcome, index + 1)
-    state.add_boot("{saved.board}", Boot { ..boot, firmware, began: start + 1s * index })
-  }
-
-  expect state.firmwares_behind().is_empty()
-  expected = state.later_models.all().to_list()
-  state.later_models.clear()
-  for firmware in state.firmwares_behind() { state.catch_up(firmware) }
-  expect state.later_models.all().to_list() == expected
-}
-
-test "catching up takes boots that only differ in their retries for the same" (
-  retries: List<Stage>,
-) {
-  again = retries.map(stage => "{stage}").join(" ")
-  (route, retried) = without_retries(helpers.boot("restart 2 3 4 {again} restart 4 2").steps)
-  expect route == [none, 2, 3, 4, none, 4, 2]
-  expect retried == Set.of(retries.map(stage => u16(stage)))
-}
-
 test "once there's no room for another firmware, the known ones are still collected" {
   var state = collect([arrival(0, "v 1 0 01@0")])
   for number in 2..max_firmwares { state.firmwares.insert("{number}", Tally {}) }
