@@ -21,18 +21,27 @@ pub type Departure =
 pub data Finding { departure: Departure, is_after_gap: Bool }
 
 // The models to judge by. Indexing the largest takes a while, so make one for a whole report.
-pub type Judge { pub readonly models: Models, whole: OrderIndex, later: OrderIndex }
-  claim @whole.covers(@models.whole) and @later.covers(@models.later)
+pub type Judge { whole: IndexedModel, later: IndexedModel }
+
+type IndexedModel { model: Model, index: OrderIndex }
+  claim @index.covers(@model)
+
+fn IndexedModel.new(take model: Model) -> IndexedModel {
+  IndexedModel { index: OrderIndex(model), model }
+}
 
 pub fn Judge.new(take models: Models) -> Judge {
-  claim identical(result.models, models)
+  claim identical(result.models(), old models)
 
-  Judge { whole: OrderIndex(models.whole), later: OrderIndex(models.later), models }
+  Models { whole, later } = take models
+  Judge { whole: IndexedModel(whole), later: IndexedModel(later) }
 }
+
+pub spec fn Judge.models(self) -> Models { Models { whole: @whole.model, later: @later.model } }
 
 // Returns none for a boot that hasn't failed.
 pub fn first_departure(judge: Judge, boot: Boot) -> Finding? {
-  spec models = judge.models
+  spec models = judge.models()
   claim if result?.departure is some(:skipped(code)) {
     not boot.steps.has(:gap) and not boot.codes().has(code) and models.whole.required.has(code)
   }
@@ -61,30 +70,26 @@ pub fn first_departure(judge: Judge, boot: Boot) -> Finding? {
 
 fn first_wrong_step(judge: Judge, boot: Boot) -> Finding? {
   claim match result {
-    none => is_normal_until(judge.models, boot, boot.steps.size)
-    some(finding) => is_first_departure(judge.models, boot, finding)
+    none => is_normal_until(judge.models(), boot, boot.steps.size)
+    some(finding) => is_first_departure(judge.models(), boot, finding)
   }
 
-  models = judge.models
-  model = models.whole
+  model = judge.whole.model
   if model.known.is_empty() { return none }
 
   has_gap = boot.steps.has(:gap)
   var since_restart = Set<Code>(), is_after_gap = false
-  var in_boot = Progress {}, in_pass = Progress {}, later_pass: [Step]? = none
-  spec var restart = -1
+  var whole_boot = Progress { normal: judge.whole, steps: boot.steps, has_gap }
+  var later_pass: Progress? = none
   for at, step in boot.steps {
     invariant every code: Code { since_restart.has(code) == is_in_run(boot.steps, at, code) }
     invariant is_after_gap == boot.steps[..at].has(:gap)
-    invariant is_normal_until(models, boot, at)
-    invariant is_after_gap or in_boot.follows(judge.whole, boot.steps[..at])
-    invariant (later_pass is not none) == (restart >= 0)
-    invariant -1 <= restart < at
-      and every other in restart + 1..at { boot.steps[other] is not :restart }
-    invariant if later_pass is some(pass) {
-      boot.steps[restart] is :restart
-        and pass == boot.pass_after(restart)
-        and (is_after_gap or in_pass.follows(judge.later, boot.steps[restart + 1..at]))
+    invariant is_normal_until(judge.models(), boot, at)
+    invariant is_after_gap or whole_boot.follows(judge.whole, boot, boot.steps, at)
+    invariant is_after_gap or match latest_restart(boot.steps, at) {
+      none => later_pass is none
+      some(restart) => later_pass is some(pass)
+        and pass.follows(judge.later, boot, boot.pass_after(restart), at - restart - 1)
     }
 
     :checkpoint(code, _) = step else {
@@ -92,9 +97,7 @@ fn first_wrong_step(judge: Judge, boot: Boot) -> Finding? {
       if step is :gap {
         is_after_gap = true
       } else {
-        spec restart = at
-        later_pass = boot.pass_after(at)
-        in_pass = Progress {}
+        later_pass = Progress { normal: judge.later, steps: boot.pass_after(at), has_gap }
       }
 
       continue
@@ -106,10 +109,9 @@ fn first_wrong_step(judge: Judge, boot: Boot) -> Finding? {
       :repeated(code)
     } else if is_after_gap {
       none  // Any code may have first appeared in a gap, so the order after one is unknown.
-    } else if in_boot.reach(code, model, judge.whole, boot.steps, has_gap) is some(misplaced) {
+    } else if whole_boot.reach(code) is some(misplaced) {
       misplaced
-    } else if later_pass is some(pass)
-        and in_pass.reach(code, models.later, judge.later, pass, has_gap) is some(misplaced) {
+    } else if edit later_pass is some(pass) and pass.reach(code) is some(misplaced) {
       :after_restart(misplaced)
     } else {
       none
@@ -122,26 +124,39 @@ fn first_wrong_step(judge: Judge, boot: Boot) -> Finding? {
   none
 }
 
-// How far a whole boot, or one later pass, has come. The `marks` are the same codes, for the index.
-type Progress { reached: Set<Code> = Set(), marks: Bits = Bits() }
+// The number of the last restart before step number `end`.
+spec fn latest_restart(steps: [Step], end: Int) -> Int? {
+  claim every at in (result else -1) + 1..end { steps.get(at) != :restart }
+  claim if result is some(at) { 0 <= at < end and steps.get(at) == :restart }
+  decreases end
 
-spec fn Progress.follows(self, index: OrderIndex, earlier: [Step]) -> Bool {
-  (every code: Code { @reached.has(code) == reaches(earlier, code) })
-    and index.matches(@marks, @reached)
+  if end <= 0 { return none }
+  if steps.get(end - 1) == :restart { end - 1 } else { latest_restart(steps, end - 1) }
+}
+
+// How far the search has come through a whole boot, or through one later pass.
+type Progress {
+  normal: read IndexedModel,
+  steps: [Step],  // All of that boot or pass, including what's still to come.
+  has_gap: Bool,  // This is always of the whole boot.
+  reached: Set<Code> = Set(),
+  marks: Bits = Bits(),  // The same codes, for the index.
+}
+  claim @normal.index.matches(@marks, @reached)
+
+// Whether it's judging these steps of the boot by this model, and is through the first `done`.
+spec fn Progress.follows(self, normal: IndexedModel, boot: Boot, steps: [Step], done: Int) -> Bool {
+  identical(@normal, normal)
+    and @steps == steps
+    and @has_gap == boot.steps.has(:gap)
+    and 0 <= done <= steps.size
+    and every code: Code { @reached.has(code) == reaches(steps[..done], code) }
 }
 
 // Goes on to `code`, or says what's wrong with reaching it now.
-fn Progress.reach(
-  edit self,
-  code: Code,
-  model: Model,
-  index: OrderIndex,
-  steps: [Step],
-  has_gap: Bool,
-) -> Departure? {
-  proved require index.covers(model) and index.matches(@marks, @reached)
+fn Progress.reach(edit self, code: Code) -> Departure? {
   claim if result is none {
-    index.matches(@marks, @reached) and every other: Code {
+    every other: Code {
       @reached.has(other) == (other == code or (old @reached).has(other))
     }
   }
@@ -149,23 +164,23 @@ fn Progress.reach(
   spec reached = old @reached
   claim match result {
     none => reached.has(code)
-      or ((every needed in model.required {
-        reached.has(needed) or not model.order.holds(needed, code)
+      or ((every needed in @normal.model.required {
+        reached.has(needed) or not @normal.model.order.holds(needed, code)
       })
         and every earlier: Code {
-          not (reached.has(earlier) and model.order.holds(code, earlier))
+          not (reached.has(earlier) and @normal.model.order.holds(code, earlier))
         })
     some(:skipped(needed)) => not reached.has(code)
-      and model.required.has(needed)
-      and model.order.holds(needed, code)
+      and @normal.model.required.has(needed)
+      and @normal.model.order.holds(needed, code)
       and not reached.has(needed)
-      and surely_lacks(steps, has_gap, needed)
+      and surely_lacks(@steps, @has_gap, needed)
     some(:out_of_order(early, overtaken)) => not reached.has(code)
-      and model.order.holds(overtaken, early)
+      and @normal.model.order.holds(overtaken, early)
       and if code == early {
-        model.required.has(overtaken)
+        @normal.model.required.has(overtaken)
           and not reached.has(overtaken)
-          and not surely_lacks(steps, has_gap, overtaken)
+          and not surely_lacks(@steps, @has_gap, overtaken)
       } else {
         code == overtaken and reached.has(early)
       }
@@ -174,23 +189,25 @@ fn Progress.reach(
 
   if @reached.has(code) { return none }
 
-  proof order_index.a_code_in_turn_breaks_no_ordering(index, model, @marks, @reached, code)
+  proof order_index.a_code_in_turn_breaks_no_ordering(
+    @normal.index, @normal.model, @marks, @reached, code,
+  )
 
   // These searches are slow, but they find a departure, so a boot only needs them once.
-  if not index.is_in_turn(code, @marks) {
-    for needed in model.required {
-      if @reached.has(needed) or not model.order.holds(needed, code) { continue }
-      may_come_later = has_gap or steps.any(step => step.code() == needed)
+  if not @normal.index.is_in_turn(code, @marks) {
+    for needed in @normal.model.required {
+      if @reached.has(needed) or not @normal.model.order.holds(needed, code) { continue }
+      may_come_later = @has_gap or @steps.any(step => step.code() == needed)
       return if may_come_later { :out_of_order(code, needed) } else { :skipped(needed) }
     }
 
     // An optional code isn't missed, so it's only out of order once it turns up.
     for earlier in @reached {
-      if model.order.holds(code, earlier) { return :out_of_order(earlier, code) }
+      if @normal.model.order.holds(code, earlier) { return :out_of_order(earlier, code) }
     }
   }
 
-  index.mark(edit @marks, code)
+  @normal.index.mark(edit @marks, code)
   @reached.add(code)
   none
 }

@@ -60,7 +60,7 @@ pub fn Failures.add(edit self, board: Name, boot: Boot) {
     == (is_chosen and boot.outcome is :hung | :reset and not boot.codes().is_empty())
   claim if found is some(finding) {
     before = (old @groups).get(finding.departure) else Group { departure: finding.departure }
-    is_first_departure(@judge.models, boot, finding)
+    is_first_departure(@judge.models(), boot, finding)
       and @groups.get(finding.departure) is some(group)
       and group.boots == before.boots + 1
       and group.after_gap == before.after_gap + (if finding.is_after_gap { 1 } else { 0 })
@@ -105,10 +105,10 @@ pub fn Failures.outside_group(self, departure: Departure) -> Map<Name, Size> {
 pub fn Failures.finding(edit self, boot: Boot) -> Finding? {
   claim result == first_departure(@judge, shape_of(boot))
   claim (result is not none) == (boot.outcome is :hung | :reset and not boot.codes().is_empty())
-  claim if result is some(finding) { is_first_departure(@judge.models, boot, finding) }
+  claim if result is some(finding) { is_first_departure(@judge.models(), boot, finding) }
 
   shape = shape_of(boot)
-  proof departures.times_are_ignored(@judge.models, shape, boot)
+  proof departures.times_are_ignored(@judge.models(), shape, boot)
   if @findings.get(shape) is some(known) { return known }
   if @findings.size >= max_remembered { @findings.clear() }
 
