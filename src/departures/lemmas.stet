@@ -88,7 +88,7 @@ proof fn comes_first(steps: [Step], end: Int, early: Code, late: Code) {
   }
 }
 
-// So a finding can be remembered, and used for another boot that went the same way.
+// So `Failures` can remember a finding, and use it for another boot that went the same way.
 pub proof fn times_are_ignored(models: Models, boot: Boot, other: Boot) {
   require boot.outcome == other.outcome, boot.steps.size == other.steps.size
   require begin_alike(boot.steps, other.steps, boot.steps.size)
