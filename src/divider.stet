@@ -19,7 +19,7 @@ pub data Lab { catalog: Catalog, hang_after: Duration }
 type NextStart =
   | undeclared     // It would cut the open boot short.
   | declared       // It would continue the open boot, if there still is one.
-  | uncertain      // A declaration, or a success, may have been lost since the last start.
+  | uncertain      // There's no telling, since a loss or a watchdog came after the last start.
   | after_success  // It would be an ordinary reboot.
 
 pub type Divider {
@@ -108,7 +108,7 @@ fn Divider.lose_track(edit self, edit ended: List<Boot>) {
 // The board may only have been slow to declare a restart, so the next boot may be its second half.
 fn Divider.end_by_watchdog(edit self, edit ended: List<Boot>) {
   @close(:hung, edit ended)
-  @next_start = :declared
+  @next_start = :uncertain
 }
 
 fn Divider.add_checkpoint(

@@ -69,6 +69,13 @@ test "a watchdog ends a slow declared restart, but quiet straight after a gap st
   expect divide("01 gap +60000 2F 01") == "01 gap 2F restart 01: booting"
 }
 
+test "a watchdog's code that an earlier version saved as a declaration has the same effect" {
+  code: u16 = each(0x01, 0x10, 0x2f, 0xa0)
+  event: Event = :checkpoint("v1", Checkpoint { code, at: 1 })
+  expect Divider { next_start: :declared }.after(event, helpers.lab(), Moment.epoch())
+    == Divider { next_start: :uncertain }.after(event, helpers.lab(), Moment.epoch())
+}
+
 test "a gap never makes a hang or a reset" {
   expect divide("01 10 gap +60000 idle") == "01 10 gap: booting"
   expect divide("01 10 gap +60000 01 A0") == "01 10 gap: unknown, gap 01 A0: succeeded"

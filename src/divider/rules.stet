@@ -1,4 +1,4 @@
-// The rules that `Divider.apply` is proved to follow. None of this runs.
+// The rules that `Divider.apply` is proved to follow. None of this runs in the collector.
 part of divider
 
 // One call of `apply`. In the rules, `after` is the divider as the call leaves it.
@@ -161,7 +161,7 @@ spec fn Divider.records(self, role: Role) -> Bool {
   role is :start or (role is not :ignore and @next_start is not :after_success)
 }
 
-// Whether no checkpoint has been recorded since the latest gap or new session.
+// Whether no checkpoint has been recorded since the latest gap, new session or watchdog.
 spec fn Divider.is_just_after_loss(self) -> Bool {
   @next_start is :uncertain
     and not @is_stalled
