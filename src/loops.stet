@@ -10,13 +10,18 @@ pub type Kind = undeclared | declared
 
 pub data Loop { board: Name, kind: Kind, first_boot: Int, resets: Int, last_code: Code }
 
+// One board's resets in a row, which may be too few to count.
+data Run {
+  so_far: Loop,
+  last_boot: Int,      // Its number. This may be an unknown boot that came after the last reset.
+  is_in_window: Bool,  // Whether any of its resets is.
+}
+
 pub type Loops {
   usual_restarts: Int,
   window: Window,
   found: List<Loop> = [],
-  run: Loop? = none,               // The latest run of resets, which may be too short to count.
-  is_run_in_window: Bool = false,  // Whether any of its boots is.
-  run_end: Int = 0,                // The number of its last boot, counting unknown ones.
+  run: Run? = none,  // The latest, which may still go on.
 }
 
 // `good_boots[n]` is how many complete, successful boots made n declared restarts.
@@ -32,9 +37,9 @@ pub fn Loops.min_restarts(self) -> Int { @usual_restarts + min_resets }
 pub fn Loops.add(edit self, board: Name, boot: Boot) {
   // Only a boot that's known to have reset counts in a run, and an undeclared loop is such a run.
   claim if boot.outcome is :reset {
-    @run is some(run) and (run.resets == 1 or (old @run)?.resets == run.resets - 1)
+    @run?.so_far.resets is some(resets) and (resets == 1 or (old @run)?.so_far.resets == resets - 1)
   } else {
-    @run == old @run and @is_run_in_window == old @is_run_in_window
+    @run?.so_far == (old @run)?.so_far and @run?.is_in_window == (old @run)?.is_in_window
   }
 
   claim every found in @found { found.kind is :declared or (old self).has_met(found) }
@@ -46,21 +51,22 @@ pub fn Loops.add(edit self, board: Name, boot: Boot) {
     @found.push(Loop { ..single, kind: :declared, resets: boot.restarts() })
   }
 
-  // An unknown boot may have reset too, so it carries a run on without counting in it.
-  follows_run = @run is some(latest) and latest.board == board and boot.number == @run_end + 1
-  if follows_run and boot.outcome is :unknown { @run_end = boot.number }
-  if boot.outcome is not :reset { return }
-
-  if follows_run and edit @run is some(run) {
-    run.resets += 1
-    run.last_code = last_code
-  } else {
+  if edit @run is some(run) and run.goes_on_with(board, boot) {
+    run.last_boot = boot.number
+    if boot.outcome is :reset {
+      run.so_far.resets += 1
+      run.so_far.last_code = last_code
+      if is_in_window { run.is_in_window = true }
+    }
+  } else if boot.outcome is :reset {
     @end_run()
-    @run = single
+    @run = Run { so_far: single, last_boot: boot.number, is_in_window }
   }
+}
 
-  @run_end = boot.number
-  if is_in_window { @is_run_in_window = true }
+// An unknown boot may have reset too, so it carries a run on without counting in it.
+fn Run.goes_on_with(self, board: Name, boot: Boot) -> Bool {
+  board == @so_far.board and boot.number == @last_boot + 1 and boot.outcome is :reset | :unknown
 }
 
 pub fn Loops.longest_first(take self) -> List<Loop> {
@@ -70,14 +76,12 @@ pub fn Loops.longest_first(take self) -> List<Loop> {
   @found.sorted_by(found => -found.resets)
 }
 
-spec fn Loops.has_met(self, found: Loop) -> Bool { @found.has(found) or @run == found }
+spec fn Loops.has_met(self, found: Loop) -> Bool { @found.has(found) or @run?.so_far == found }
 
 fn Loops.end_run(edit self) {
-  if @run.take() is some(run) and run.resets >= min_resets and @is_run_in_window {
-    @found.push(run)
+  if @run.take() is some(run) and run.so_far.resets >= min_resets and run.is_in_window {
+    @found.push(run.so_far)
   }
-
-  @is_run_in_window = false
 }
 
 // These three show that, given the same boots, a window only leaves loops out. Those that it lists
@@ -107,10 +111,10 @@ pub proof fn a_window_changes_no_loop(part: Loops, all: Loops) {
 
 spec fn Loops.is_part_of(self, all: Loops) -> Bool {
   all.window == (Window {})
-    and all.is_run_in_window == (all.run is not none)
+    and all.run?.is_in_window != false
     and @usual_restarts == all.usual_restarts
-    and @run == all.run
-    and @run_end == all.run_end
+    and @run?.so_far == all.run?.so_far
+    and @run?.last_boot == all.run?.last_boot
     and every found in @found { all.found.has(found) }
 }
 
