@@ -249,7 +249,7 @@ pub fn slower_stages(firmware: Name, baseline: Name, codes: Catalog) -> List<Tex
   for board in snapshot.boards.all().keys() {
     (earlier, later) = store.read_state(
       snapshot,
-      state => state.samples(board, firmware, baseline, slowdowns.window),
+      state => state.samples(board, firmware, baseline, slowdowns.max_sample_size),
     )
     if slowdowns.can_compare(earlier, later) { has_compared = true }
     for slowdown in slowdowns.compare(earlier, later) { found.push(SlowBoard { board, slowdown }) }

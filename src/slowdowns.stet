@@ -3,9 +3,9 @@
 import ./boots { Boot }
 import ./terms { Code }
 
-// How many boots to take for each side of a comparison.
-pub const window = 20
-const min_samples = 5
+// How many boots each side of a comparison has.
+pub const max_sample_size = 20
+const min_sample_size = 5
 
 const min_percent = 20
 const min_ms = 10
@@ -15,7 +15,7 @@ pub data Slowdown { stage: Code, before_ms: Int, after_ms: Int }
 pub fn Slowdown.extra_ms(self) -> Int { @after_ms - @before_ms }
 
 pub fn can_compare(earlier: [Boot], later: [Boot]) -> Bool {
-  earlier.size >= min_samples and later.size >= min_samples
+  earlier.size >= min_sample_size and later.size >= min_sample_size
 }
 
 // Both lists are complete, successful boots of one board.
@@ -41,7 +41,7 @@ fn common_codes(sample: [Boot]) -> Set<Code> {
     for code in Set.of(boot.codes()) { counts.increment(code) }
   }
 
-  Set.of(counts.filter((_, count) => count >= min_samples).keys())
+  Set.of(counts.filter((_, count) => count >= min_sample_size).keys())
 }
 
 fn median_times(sample: [Boot], stages: Set<Code>) -> Map<Code, Int> {
@@ -50,8 +50,8 @@ fn median_times(sample: [Boot], stages: Set<Code>) -> Map<Code, Int> {
     for stage, ms in stage_times(boot, stages) { times.get_or_insert(stage, []).push(ms) }
   }
 
-  for stage, samples in times {
-    if samples.size >= min_samples { medians[stage] = samples.sorted()[samples.size / 2] }
+  for stage, taken in times {
+    if taken.size >= min_sample_size { medians[stage] = taken.sorted()[taken.size / 2] }
   }
 
   medians
@@ -69,7 +69,10 @@ fn stage_times(boot: Boot, stages: Set<Code>) -> Map<Code, Int> {
       continue
     }
 
-    if not stages.has(code) and index < boot.steps.size - 1 { continue }
+    // The success code ends the last stage even if it isn't among `stages`, as when the two
+    // firmwares have different ones. Otherwise that stage would never be timed.
+    is_boot_end = index == boot.steps.size - 1
+    if not stages.has(code) and not is_boot_end { continue }
     if previous is some((stage, began)) {
       total = (since_restart.get(stage) else 0) + (at - began)
       since_restart[stage] = total
