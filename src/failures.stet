@@ -36,6 +36,14 @@ fn Group.add(edit self, board: Name, boot: Boot, is_after_gap: Bool) {
   @boards.get_or_insert(board, Share {}).add(boot.number)
 }
 
+pub fn Group.worst_boards(self) -> List<MapEntry<Name, Share>> {
+  @boards.entry_list().sorted_by(board => (-board.value.boots, board.key[..]))
+}
+
+pub fn Group.commonest_ends(self) -> List<MapEntry<End, Size>> {
+  @ends.entry_list().sorted_by(end => (-end.value, end.key.last_code, end.key.outcome is :reset))
+}
+
 pub type Failures {
   judge: Judge,
   window: Window,

@@ -1,5 +1,8 @@
 // These tests compare the reports with slow, plain versions that are written from the rules.
+import ./departures { Judge }
+import ./failures { Failures }
 import ./helpers { boot, both_trained }
+import ./models { Models }
 
 type Few = u16 where 2 <= it <= 4
 type Stages = List<Few> where it.size <= 5

@@ -1,7 +1,7 @@
 // Finds the stages that have become slower. A board is only compared with itself, since prototypes
 // differ, and by medians, so that one odd boot doesn't count.
 import ./boots { Boot }
-import ./terms { Code }
+import ./terms { Code, Name }
 
 // How many boots each side of a comparison has.
 pub const max_sample_size = 20
@@ -32,6 +32,19 @@ pub fn compare(earlier: [Boot], later: [Boot]) -> List<Slowdown> {
   }
 
   found
+}
+
+pub data SlowBoard { board: Name, slowdown: Slowdown }
+
+// Groups each board's slowdowns by stage. The stages and their boards go by the most time lost.
+pub fn worst_first(compared: Map<Name, List<Slowdown>>) -> Map<Code, List<SlowBoard>> {
+  var found = List<SlowBoard>()
+  for board, own in compared {
+    for slowdown in own { found.push(SlowBoard { board, slowdown }) }
+  }
+
+  found.sort_by_int(slow => -slow.slowdown.extra_ms())
+  found.group_by(slow => slow.slowdown.stage)
 }
 
 // The codes that enough of the boots have.

@@ -5,6 +5,7 @@ import server/listener
 import server/saved_state
 import ./catalog { Catalog }
 import ./collector { Inbox }
+import ./gather
 import ./reports
 import ./terms { Code, Name }
 import ./windows { Window }
@@ -25,7 +26,7 @@ pub fn handle_connection(edit connection: listener.Connection, codes: Catalog) {
       match e {
         // The client may be speaking another protocol, so this closes the connection.
         BadCommand(_) => return connection.send("ERR bad-command\n")
-        reports.NotFound(_) => connection.send("ERR not-found\n")
+        gather.NotFound(_) => connection.send("ERR not-found\n")
         error.Error(failure) => {
           Log.line("couldn't read the boots: {failure}")
           connection.send("ERR unavailable\n")
