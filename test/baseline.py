@@ -42,7 +42,6 @@ def check(collector):
 
 
 random.seed(1)
-pathlib.Path("codes").write_text("01 start\n2F restart\nA0 success\n")
 with Collector() as running:
     play(running)
     check(running)

@@ -56,11 +56,8 @@ def check_held_bursts(collector):
         for n in range(1, 65):  # The first datagram is lost.
             collector.send(f"BCC1 {board} {firmware} 1 {330 * n}" + " 1@1" * 330)
 
-    deadline = time.monotonic() + 120
     tally = f"{firmware} succeeded=0 learned=0 hung=0 reset={len(boards) * (64 * 330 - 1)} unknown=0"
-    while tally not in collector.ask("FIRMWARES"):
-        assert time.monotonic() < deadline, collector.ask("FIRMWARES")
-        time.sleep(0.2)
+    collector.ask_until("FIRMWARES", lambda lines: tally in lines)
 
 
 def check_many_models(collector):
@@ -123,15 +120,10 @@ def check_held_models(collector):
     for n in range(64):  # The datagram before these is lost.
         collector.send(f"BCC1 own0 build{n} 1 {2000 + 3 * n} A0@1 01@1 A0@1")
 
-    deadline = time.monotonic() + 60
-    while len(collector.ask("BOOTS own0")) == 1:
-        assert time.monotonic() < deadline, "the gap was never saved"
-        time.sleep(0.2)
+    collector.ask_until("BOOTS own0", lambda boots: len(boots) > 1, seconds=60)
 
 
 random.seed(1)
-with open("codes", "w") as file:
-    file.write("01 start\nA0 success\n")
 with Collector() as running:
     play_night(running)
     check_night(running)

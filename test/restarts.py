@@ -1,7 +1,6 @@
 #!/usr/bin/env python3
 """Runs the built collector on boots that restart: a night of 15,000, and then the largest models."""
 import random
-import time
 
 from support.rig import Adapter, Collector
 
@@ -60,15 +59,12 @@ def check_largest_changes(collector):
     for n in range(60):
         collector.send(f"BCC1 {board} {firmwares[0]} 1 {25 + 330 * n}" + " 1@1" * 330)
 
-    deadline = time.monotonic() + 120
-    while sum(" learned=4 " in line for line in collector.ask("FIRMWARES")) < len(firmwares):
-        assert time.monotonic() < deadline, collector.ask("FIRMWARES")
-        time.sleep(0.2)
+    collector.ask_until(
+        "FIRMWARES", lambda lines: sum(" learned=4 " in line for line in lines) == len(firmwares)
+    )
 
 
 random.seed(1)
-with open("codes", "w") as file:
-    file.write("01 start\n2F restart\nA0 success\n")
 with Collector() as running:
     check_night(running)
     check_largest_changes(running)

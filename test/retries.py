@@ -3,7 +3,6 @@
 
 These 7,000 also differ in order. slow/retries.sh has 20,000 that don't.
 """
-import pathlib
 import random
 import sys
 
@@ -51,7 +50,6 @@ def check(collector, good_boots, failures, is_shuffled):
 
 
 random.seed(1)
-pathlib.Path("codes").write_text("01 start\n2F restart\nA0 success\n")
 with Collector() as running:
     if "--in-order" in sys.argv:
         check(running, good_boots=1, failures=100, is_shuffled=False)

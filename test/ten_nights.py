@@ -63,8 +63,6 @@ def keep_booting(collector, stop):
 
 
 random.seed(1)
-with open("codes", "w") as file:
-    file.write("01 start\nA0 success\n")
 with Collector() as running:
     adapters = [Adapter(running, f"b{slot:02}", "v1") for slot in range(BOARDS)]
     windows = []

@@ -39,7 +39,6 @@ def check(collector):
 
 
 subprocess.run(["tar", "-xzf", SAVED], check=True)
-pathlib.Path("codes").write_text("01 start\n2F restart\nA0 success\n")
 with Collector() as upgraded:
     play(upgraded, 1, 11, [f"{FIRST_PASS} 01 10 20"])
     play(upgraded, 3, 21, [GOOD, f"{FIRST_PASS} 01 10 20", "01 10 20"])

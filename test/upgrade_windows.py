@@ -16,7 +16,6 @@ THEN = "since=2027-01-08T02:05:18.994Z until=2027-01-08T02:05:18.995Z"
 GOOD = [0x01, 0x10, 0x20, 0x30, 0x40, 0xA0]
 
 subprocess.run(["tar", "-xzf", SAVED], check=True)
-pathlib.Path("codes").write_text("01 start\n2F restart\nA0 success\n")
 with Collector() as collector:
     upgraded = now()
     adapter = Adapter(collector, "a", "v1")

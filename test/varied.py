@@ -3,7 +3,6 @@
 
 However they differ, judging a failure mustn't take a lookup for each pair of its codes.
 """
-import pathlib
 import random
 
 from support.rig import Adapter, Collector
@@ -60,7 +59,6 @@ def time_failures(collector, name, kind):
 
 
 random.seed(1)
-pathlib.Path("codes").write_text("01 start\n2F restart\nA0 success\n")
 KINDS = {
     "retried": retried,
     "optional": optional,

@@ -1,12 +1,14 @@
 """The built collector, and an adapter that sends to it."""
 import datetime
 import os
+import pathlib
 import random
 import socket
 import subprocess
 import time
 
 ADDRESS = ("127.0.0.1", int(os.environ["PORT"]))
+CODES = "01 start\n2F restart\nA0 success\n"
 TAIWAN = datetime.timezone(datetime.timedelta(hours=8))
 
 
@@ -14,13 +16,25 @@ def now():
     return datetime.datetime.now(TAIWAN).isoformat()
 
 
+def prepare_command(codes=CODES):
+    """Writes the list of codes, and returns the command that starts the collector on it."""
+    pathlib.Path("codes").write_text(codes)
+    address = "%s:%d" % ADDRESS
+    return [os.environ["PROGRAM"], "--adapters", address, "--listen", address, "--codes", "codes"]
+
+
+def poll(read, until, seconds=120, pause=0.2):
+    """Returns the first thing that `read` gives and `until` accepts. It fails at the deadline."""
+    deadline = time.monotonic() + seconds
+    while not until(found := read()):
+        assert time.monotonic() < deadline, found
+        time.sleep(pause)
+    return found
+
+
 class Collector:
     def __enter__(self):
-        address = "%s:%d" % ADDRESS
-        self.process = subprocess.Popen(
-            [os.environ["PROGRAM"], "--adapters", address, "--listen", address, "--codes", "codes"],
-            stdout=subprocess.PIPE,
-        )
+        self.process = subprocess.Popen(prepare_command(), stdout=subprocess.PIPE)
         assert self.process.stdout.readline().startswith(b"listening")
         self.udp = socket.socket(socket.AF_INET, socket.SOCK_DGRAM)
         self.tcp = socket.create_connection(ADDRESS, timeout=120).makefile("rw")
@@ -49,16 +63,19 @@ class Collector:
         reply, _ = self.time(command)
         assert reply == lines, reply[:10]
 
+    def ask_until(self, command, until, seconds=120):
+        poll(lambda: self.ask(command), until, seconds)
+
+    def counts(self):
+        return {k: int(v) for k, v in (w.split("=") for w in self.ask("STATUS")[0].split())}
+
     def catch_up(self, unsaved):
         """Waits until all that was sent has been received, and all but `unsaved` dealt with."""
-        deadline = time.monotonic() + 120
-        while True:
-            counts = {k: int(v) for k, v in (w.split("=") for w in self.ask("STATUS")[0].split())}
+        def has_caught_up(counts):
             done = counts["saved"] + counts["dropped"] + counts["malformed"]
-            if counts["received"] == self.sent and self.sent - done <= unsaved:
-                return counts
-            assert time.monotonic() < deadline, counts
-            time.sleep(0.001)
+            return counts["received"] == self.sent and self.sent - done <= unsaved
+
+        return poll(self.counts, has_caught_up, pause=0.001)
 
     def send(self, text):
         self.udp.sendto(text.encode(), ADDRESS)
