@@ -2,8 +2,9 @@
 """Asks the built collector for a baseline when both firmwares' models are as large as they can be."""
 import pathlib
 import random
+import time
 
-from support.rig import Adapter, Collector
+from support.rig import Adapter, Collector, poll
 
 STAGES = [*range(0x1000, 0x1000 + 2045)]  # Two passes of these are as long as a boot can be.
 
@@ -14,6 +15,17 @@ def two_passes(first, second):
 
 def saved_files():
     return {path: path.read_bytes() for path in pathlib.Path("data").rglob("*") if path.is_file()}
+
+
+def settled_files():
+    """The store writes to its journal as it starts, and may still be doing so once it's listening."""
+    def two_looks():
+        first = saved_files()
+        time.sleep(2)
+        return first == saved_files()
+
+    poll(two_looks, until=lambda are_alike: are_alike)
+    return saved_files()
 
 
 def play(collector):
@@ -46,6 +58,6 @@ with Collector() as running:
     play(running)
     check(running)
 with Collector() as restarted:
-    before = saved_files()
+    before = settled_files()
     check(restarted)
     assert before and saved_files() == before
