@@ -33,8 +33,11 @@ def poll(read, until, seconds=120, pause=0.2):
 
 
 class Collector:
+    def __init__(self, data=None):
+        self.options = ["--data", data] if data else []
+
     def __enter__(self):
-        self.process = subprocess.Popen(prepare_command(), stdout=subprocess.PIPE)
+        self.process = subprocess.Popen(prepare_command() + self.options, stdout=subprocess.PIPE)
         assert self.process.stdout.readline().startswith(b"listening")
         self.udp = socket.socket(socket.AF_INET, socket.SOCK_DGRAM)
         self.tcp = socket.create_connection(ADDRESS, timeout=120).makefile("rw")
