@@ -1,7 +1,8 @@
 #!/usr/bin/env python3
 """Times FAILURES and GROUP on thousands of failures of 1,000 codes that differ in their retries.
 
-These 7,000 also differ in order. slow/retries.sh has 20,000 that don't.
+It sends 7,000, which also differ in order. With --large, as slow/retries.sh runs it, it sends 20,000
+that don't.
 """
 import random
 import sys
@@ -51,7 +52,7 @@ def check(collector, good_boots, failures, is_shuffled):
 
 random.seed(1)
 with Collector() as running:
-    if "--in-order" in sys.argv:
+    if "--large" in sys.argv:
         check(running, good_boots=1, failures=100, is_shuffled=False)
     else:
         check(running, good_boots=50, failures=35, is_shuffled=True)

@@ -1,5 +1,5 @@
 #!/usr/bin/env python3
-"""Draws firmwares whose long boots all differ, in each way that a model allows.
+"""Times FAILURES on firmwares whose long boots all differ, in each way that a model allows.
 
 However they differ, judging a failure mustn't take a lookup for each pair of its codes.
 """
