@@ -189,6 +189,7 @@ fn Progress.reach(edit self, code: Code) -> Departure? {
 
   if @reached.has(code) { return none }
 
+  // This is why the searches below can be left out for a code that's in its turn.
   proof order_index.a_code_in_turn_breaks_no_ordering(
     @normal.index, @normal.model, @marks, @reached, code,
   )
